@@ -1,0 +1,96 @@
+// What a radio knows about the nodes that it can hear, and which should get its next reading.
+// There are no routes here: only each neighbor's backlog, and how well the link to it has worked.
+import ./frames { Advert, Beacon, NodeId, Seconds }
+
+// A node sends a beacon at least this often.
+pub const beacon_period = 10
+
+// A neighbor that has been silent for longer than this is forgotten.
+const max_silence = 4 * beacon_period
+
+// The estimated share of frames that get across a link, in percent.
+pub type Quality = Int where 1 <= it <= 100
+
+// One beacon says little about a link, so the estimate starts below the top.
+const first_quality = 70
+
+pub data Neighbor { advert: Advert, quality: Quality, last_beacon: Size, heard_at: Seconds }
+
+// Each frame moves the estimate an eighth of the way, so it follows a crane's move within seconds.
+fn after_success(quality: Quality) -> Quality { quality + (100 - quality).ceil_div(8) }
+
+fn after_loss(quality: Quality) -> Quality { quality - (quality + 6) / 8 }
+
+// The backlog difference that an ordinary transfer has to exceed. It counts the retries that a
+// reading is expected to need. `hop_penalty` stops two radios from passing one reading back and
+// forth, which a gateway never does.
+pub fn Neighbor.penalty(self, hop_penalty: u32) -> Int {
+  retries = (100 - @quality) / @quality
+  if @advert.role is :gateway { retries } else { retries + hop_penalty }
+}
+
+// How far the backlog falls from a radio to this neighbor.
+pub fn Neighbor.drop_from(self, backlog: u32) -> Int { Int(backlog) - Int(@advert.backlog) }
+
+pub spec fn is_downhill(neighbor: Neighbor, backlog: u32, hop_penalty: u32) -> Bool {
+  backlog - neighbor.advert.backlog > neighbor.penalty(hop_penalty)
+}
+
+pub spec fn weighted_drop(neighbor: Neighbor, backlog: u32) -> Int {
+  (backlog - neighbor.advert.backlog) * neighbor.quality
+}
+
+pub type Neighbors { pub readonly known: List<Neighbor> = [] }
+
+pub fn Neighbors.new() -> Neighbors { Neighbors {} }
+
+pub fn Neighbors.hear(edit self, beacon: Beacon, now: Seconds) {
+  edit neighbor = @known.first_where(each => each.advert.from == beacon.advert.from) else {
+    @known.push(Neighbor {
+      advert: beacon.advert,
+      quality: first_quality,
+      last_beacon: beacon.number,
+      heard_at: now,
+    })
+
+    return
+  }
+
+  if beacon.number <= neighbor.last_beacon { return }  // It's late, or a repeat.
+
+  var quality = neighbor.quality
+  for _ in neighbor.last_beacon + 1..beacon.number { quality = after_loss(quality) }
+  neighbor = Neighbor {
+    advert: beacon.advert,
+    quality: after_success(quality),
+    last_beacon: beacon.number,
+    heard_at: now,
+  }
+}
+
+pub fn Neighbors.forget_silent(edit self, now: Seconds) {
+  @known.retain(neighbor => now - neighbor.heard_at <= max_silence)
+}
+
+// Chooses where an ordinary transfer goes, if anywhere.
+pub fn Neighbors.steepest(self, backlog: u32, hop_penalty: u32) -> Neighbor? {
+  claim (result is none) == every other in @known { not is_downhill(other, backlog, hop_penalty) }
+  claim if result is some(chosen) {
+    @known.has(chosen) and is_downhill(chosen, backlog, hop_penalty)
+  }
+
+  claim if result is some(chosen) {
+    every other in @known {
+      if is_downhill(other, backlog, hop_penalty) {
+        weighted_drop(other, backlog) <= weighted_drop(chosen, backlog)
+      }
+    }
+  }
+
+  // However the penalty is worked out, a reading never goes to a queue that's as long as this one.
+  claim if result is some(chosen) { chosen.advert.backlog < backlog }
+
+  @known
+    .filter(neighbor => neighbor.drop_from(backlog) > neighbor.penalty(hop_penalty))
+    .max_by(neighbor => neighbor.drop_from(backlog) * neighbor.quality)
+}

@@ -1,0 +1,71 @@
+import ./frames { Role }
+
+fn neighbor(from: NodeId, backlog: u32, quality: Quality, role: Role = :relay) -> Neighbor {
+  Neighbor { advert: Advert { from, role, backlog }, quality, last_beacon: 0, heard_at: 0 }
+}
+
+fn beacon(number: Size, backlog: u32 = 0) -> Beacon {
+  Beacon { advert: Advert { from: 1, role: :relay, backlog }, number }
+}
+
+fn steepest_of(take known: List<Neighbor>, backlog: u32) -> NodeId? {
+  Neighbors { known }.steepest(backlog, hop_penalty: 1).map(chosen => chosen.advert.from)
+}
+
+fn penalty_of(role: Role, quality: Quality, hop_penalty: u32) -> Int {
+  neighbor(1, 0, quality, role).penalty(hop_penalty)
+}
+
+test penalty_of {
+  :relay, 100, 1   => 1
+  :relay, 51, 1    => 1
+  :relay, 50, 1    => 2
+  :relay, 25, 3    => 6
+  :relay, 1, 0     => 99
+  :gateway, 100, 3 => 0
+  :gateway, 25, 3  => 3
+}
+
+test "a difference that only equals the penalty moves nothing" {
+  expect steepest_of([neighbor(1, 4, 100)], backlog: 5) is none
+  expect steepest_of([neighbor(1, 4, 100)], backlog: 6) == 1
+}
+
+test "a good link beats a slightly shorter queue, but not a much shorter one" {
+  expect steepest_of([neighbor(1, 4, 60), neighbor(2, 5, 100)], backlog: 10) == 2
+  expect steepest_of([neighbor(1, 1, 60), neighbor(2, 5, 100)], backlog: 10) == 1
+}
+
+test "a tie goes to the neighbor that was heard first" {
+  expect steepest_of([neighbor(2, 0, 80), neighbor(1, 0, 80)], backlog: 5) == 2
+}
+
+test "a gateway takes a radio's last reading" {
+  expect steepest_of([neighbor(1, 0, 100, :gateway)], backlog: 1) == 1
+  expect steepest_of([neighbor(1, 0, 100, :gateway)], backlog: 0) is none
+}
+
+// It reads a little high here, because each run ends with a beacon that arrived.
+test "the estimate follows the share of beacons that arrive" {
+  (step, expected) = each((1, 100), (2, 57), (4, 30))
+  var neighbors = Neighbors.new()
+  for count in 0..100 { neighbors.hear(beacon(count * step), count) }
+  expect neighbors.known.map(each => each.quality) == [expected]
+}
+
+test "a late or repeated beacon changes nothing" {
+  var neighbors = Neighbors.new()
+  neighbors.hear(beacon(5, backlog: 3), 0)
+  neighbors.hear(beacon(each(4, 5), backlog: 9), 1)
+  expect neighbors.known == [Neighbor { ..neighbor(1, 3, 70), last_beacon: 5 }]
+}
+
+test "a neighbor is forgotten after more than 40 silent seconds" {
+  var neighbors = Neighbors.new()
+  neighbors.hear(beacon(0), 50)
+  neighbors.hear(beacon(1), 100)
+  neighbors.forget_silent(140)
+  expect neighbors.known.size == 1
+  neighbors.forget_silent(141)
+  expect neighbors.known.is_empty()
+}
