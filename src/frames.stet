@@ -14,3 +14,17 @@ pub data Advert { from: NodeId, role: Role, backlog: u32 }
 
 // A node numbers its beacons, so that a listener can tell how many it has missed.
 pub data Beacon { advert: Advert, number: Size }
+
+// A radio measures at most once a second, so this names one reading.
+pub data ReadingId { origin: NodeId, taken_at: Seconds }
+
+pub data Reading { id: ReadingId, tenths_celsius: i16 }
+
+// A radio gives a new ticket to each reading that it queues. A reading can come back to a radio
+// that it has left, so only the ticket can tell a retry from a new transfer.
+pub type Ticket = Size
+
+pub data Transfer { from: NodeId, to: NodeId, ticket: Ticket, reading: Reading }
+
+// Tells the sender of a transfer that it may let go of its copy.
+pub data Ack { advert: Advert, to: NodeId, ticket: Ticket }

@@ -68,6 +68,23 @@ pub fn Neighbors.hear(edit self, beacon: Beacon, now: Seconds) {
   }
 }
 
+// An acknowledgment shows that the link works both ways, and brings a fresh backlog.
+pub fn Neighbors.note_ack(edit self, advert: Advert, now: Seconds) {
+  edit neighbor = @known.first_where(each => each.advert.from == advert.from) else return
+  neighbor = Neighbor {
+    ..neighbor,
+    advert,
+    quality: after_success(neighbor.quality),
+    heard_at: now,
+  }
+}
+
+// A sender can't tell a refusal from a lost frame, so both count against the link.
+pub fn Neighbors.note_no_ack(edit self, id: NodeId) {
+  edit neighbor = @known.first_where(each => each.advert.from == id) else return
+  neighbor.quality = after_loss(neighbor.quality)
+}
+
 pub fn Neighbors.forget_silent(edit self, now: Seconds) {
   @known.retain(neighbor => now - neighbor.heard_at <= max_silence)
 }

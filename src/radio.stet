@@ -1,0 +1,162 @@
+// The rules that each container's radio follows. A radio sees only the frames that reach it and
+// the time, and answers with the frames to send.
+import ./frames { Ack, Advert, Beacon, NodeId, Reading, Seconds, Ticket, Transfer }
+import ./neighbors { Neighbor, Neighbors, beacon_period, is_downhill, weighted_drop }
+
+// These are the same for every radio in a yard.
+pub data Tuning { capacity: u32, hop_penalty: u32 }
+
+pub data Queued { ticket: Ticket, reading: Reading }
+
+data SentBeacon { beacon: Beacon, at: Seconds }
+
+pub type Radio {
+  pub readonly id: NodeId,
+  pub readonly tuning: Tuning,
+  pub readonly queue: Deque<Queued> = Deque(),  // The reading that has waited longest is first.
+  pub readonly neighbors: Neighbors = Neighbors.new(),
+  next_ticket: Ticket = 0,
+  receipts: Map<NodeId, Ticket> = Map(),  // The last ticket that was accepted from each sender.
+  awaited: NodeId? = none,                // Who has yet to acknowledge the last transfer.
+  last_beacon: SentBeacon? = none,
+}
+  claim @queue.size <= @tuning.capacity
+
+pub fn Radio.new(id: NodeId, tuning: Tuning) -> Radio { Radio { id, tuning } }
+
+pub fn Radio.backlog(self) -> u32 { u32(@queue.size) }
+
+pub fn Radio.is_full(self) -> Bool { @queue.size >= @tuning.capacity }
+
+fn Radio.advert(self) -> Advert {
+  claim result.from == @id and result.backlog == @queue.size
+
+  Advert { from: @id, role: :relay, backlog: @backlog() }
+}
+
+// Says that `after` is `before` with `reading` added at the back.
+spec fn is_extended(before: Deque<Queued>, after: Deque<Queued>, reading: Reading) -> Bool {
+  after.size == before.size + 1
+    and after[before.size].reading == reading
+    and every at in 0..before.size { after[at] == before[at] }
+}
+
+fn Radio.enqueue(edit self, reading: Reading) {
+  proved require not @is_full()
+
+  @queue.push_back(Queued { ticket: @next_ticket, reading })
+  @next_ticket += 1
+}
+
+// Queues a reading from the radio's own sensor. Returns false if there's no room.
+pub fn Radio.store(edit self, reading: Reading) -> Bool {
+  claim result == (old @queue.size < @tuning.capacity)
+  claim if result { is_extended(old @queue, @queue, reading) } else { @queue == old @queue }
+
+  if @is_full() { return false }
+  @enqueue(reading)
+  true
+}
+
+// Returns a beacon if there's news, or if the neighbors might otherwise forget this radio.
+pub fn Radio.beacon(edit self, now: Seconds) -> Beacon? {
+  claim if result is some(sent) { sent.advert.backlog == @queue.size }
+  claim @queue == old @queue
+
+  var beacon = Beacon { advert: @advert(), number: 0 }
+  if @last_beacon is some(last) {
+    if last.beacon.advert == beacon.advert and now - last.at < beacon_period { return none }
+    beacon.number = last.beacon.number + 1
+  }
+
+  @last_beacon = SentBeacon { beacon, at: now }
+  beacon
+}
+
+pub fn Radio.hear(edit self, beacon: Beacon, now: Seconds) {
+  claim @queue == old @queue
+
+  @neighbors.hear(beacon, now)
+}
+
+// Says that the spec's rule lets a radio with this backlog send to `chosen`, and to none better.
+spec fn is_steepest(chosen: Neighbor, known: [Neighbor], backlog: u32, hop_penalty: u32) -> Bool {
+  is_downhill(chosen, backlog, hop_penalty) and every other in known {
+    if is_downhill(other, backlog, hop_penalty) {
+      weighted_drop(other, backlog) <= weighted_drop(chosen, backlog)
+    }
+  }
+}
+
+// Returns this second's transfer, if there's one to make. The reading stays in the queue until it's
+// acknowledged. A retry is a new decision, so it may go to another neighbor.
+pub fn Radio.offer(edit self, now: Seconds) -> Transfer? {
+  claim @queue == old @queue
+  claim if result is some(sent) {
+    @queue.first() == Queued { ticket: sent.ticket, reading: sent.reading }
+  }
+
+  claim if result is some(sent) {
+    any chosen in @neighbors.known {
+      chosen.advert.from == sent.to
+        and is_steepest(chosen, @neighbors.known, @backlog(), @tuning.hop_penalty)
+    }
+  } else {
+    every other in @neighbors.known { not is_downhill(other, @backlog(), @tuning.hop_penalty) }
+  }
+
+  if @awaited.take() is some(silent) { @neighbors.note_no_ack(silent) }
+  @neighbors.forget_silent(now)
+
+  oldest = try @queue.first()
+  chosen = try @neighbors.steepest(@backlog(), @tuning.hop_penalty)
+  @awaited = chosen.advert.from
+  Transfer { from: @id, to: chosen.advert.from, ticket: oldest.ticket, reading: oldest.reading }
+}
+
+// Says whether this radio has already accepted this very transfer.
+pub fn Radio.is_retry(self, transfer: Transfer) -> Bool {
+  @receipts.get(transfer.from) == transfer.ticket
+}
+
+// Takes a neighbor's reading and acknowledges it, or refuses it in silence.
+pub fn Radio.receive(edit self, transfer: Transfer) -> Ack? {
+  claim (result is none) == (old @queue.size == @tuning.capacity)
+  claim if result is none or (old self).is_retry(transfer) {
+    @queue == old @queue
+  } else {
+    is_extended(old @queue, @queue, transfer.reading)
+  }
+
+  claim if result is some(ack) {
+    ack.to == transfer.from and ack.ticket == transfer.ticket and ack.advert.backlog == @queue.size
+  }
+
+  // A refused transfer mustn't leave a receipt, or its retry would be acknowledged and not stored.
+  claim if result is none { identical(self, old self) }
+
+  if @is_full() { return none }
+  if not @is_retry(transfer) {
+    @enqueue(transfer.reading)
+    @receipts[transfer.from] = transfer.ticket
+  }
+
+  Ack { advert: @advert(), to: transfer.from, ticket: transfer.ticket }
+}
+
+// Lets go of the reading that a neighbor has acknowledged. A late or repeated acknowledgment names
+// a ticket that has gone, and removes nothing.
+pub fn Radio.hear_ack(edit self, ack: Ack, now: Seconds) {
+  claim if old @queue.size > 0 and (old @queue)[0].ticket == ack.ticket {
+    @queue.size == old @queue.size - 1
+      and every at in 0..@queue.size { @queue[at] == (old @queue)[at + 1] }
+  } else {
+    @queue == old @queue
+  }
+
+  @neighbors.note_ack(ack.advert, now)
+  if @queue.first()?.ticket == ack.ticket {
+    @queue.pop_front()
+    @awaited = none
+  }
+}

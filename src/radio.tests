@@ -1,0 +1,91 @@
+import ./frames { ReadingId }
+
+fn reading(taken_at: Seconds) -> Reading {
+  Reading { id: ReadingId { origin: 0, taken_at }, tenths_celsius: -180 }
+}
+
+// Returns a radio with room for four readings, which holds those taken at these times.
+fn radio_with(id: NodeId, times: [Seconds]) -> Radio {
+  var radio = Radio.new(id, Tuning { capacity: 4, hop_penalty: 1 })
+  for time in times { expect radio.store(reading(time)) }
+  radio
+}
+
+fn Radio.times(self) -> List<Seconds> { @queue.map(queued => queued.reading.id.taken_at) }
+
+fn Radio.listen_to(edit self, edit other: Radio, now: Seconds = 0) {
+  @hear(other.beacon(now) else panic("a beacon is due"), now)
+}
+
+fn Radio.must_offer(edit self) -> Transfer { @offer(0) else panic("a transfer is due") }
+
+fn Radio.must_accept(edit self, transfer: Transfer) -> Ack {
+  @receive(transfer) else panic("there's room")
+}
+
+test "readings move, oldest first, until the queues are level" {
+  var sender = radio_with(0, [1, 2, 3, 4]), receiver = radio_with(1, [])
+  sender.listen_to(edit receiver)
+  for _ in 0..2 {
+    sender.hear_ack(receiver.must_accept(sender.must_offer()), 0)
+  }
+
+  expect sender.offer(0) is none
+  expect sender.times() == [3, 4] and receiver.times() == [1, 2]
+}
+
+test "a radio that has filled up since its beacon refuses in silence, and accepts later" {
+  var sender = radio_with(0, [1, 2, 3, 4]), receiver = radio_with(1, [])
+  sender.listen_to(edit receiver)
+  for time in 5..9 { expect receiver.store(reading(time)) }
+  expect not receiver.store(reading(9))
+  expect receiver.receive(sender.must_offer()) is none
+  expect sender.times() == [1, 2, 3, 4] and receiver.times() == [5, 6, 7, 8]
+
+  receiver.hear_ack(Ack { advert: sender.advert(), to: 1, ticket: 0 }, 0)
+  _ = receiver.must_accept(sender.must_offer())
+  expect receiver.times() == [6, 7, 8, 1]
+}
+
+test "a retry after a lost acknowledgment makes no second copy in that neighbor" {
+  var sender = radio_with(0, [1, 2, 3]), receiver = radio_with(1, [])
+  sender.listen_to(edit receiver)
+  late_ack = receiver.must_accept(sender.must_offer())
+  sender.hear_ack(receiver.must_accept(sender.must_offer()), 0)
+  sender.hear_ack(late_ack, 0)
+  expect sender.times() == [2, 3] and receiver.times() == [1]
+}
+
+test "a reading that comes by a second time is stored again" {
+  var receiver = radio_with(1, [])
+  ack = receiver.must_accept(Transfer { from: 0, to: 1, ticket: 7, reading: reading(1) })
+  receiver.hear_ack(Ack { ..ack, to: 1, ticket: 0 }, 0)
+  expect receiver.times().is_empty()
+  _ = receiver.must_accept(Transfer { from: 0, to: 1, ticket: 8, reading: reading(1) })
+  expect receiver.times() == [1]
+}
+
+test "a radio turns to another neighbor when one stops answering" {
+  var sender = radio_with(0, [1, 2, 3, 4]), silent = radio_with(1, []), other = radio_with(2, [5])
+  sender.listen_to(edit silent)
+  sender.listen_to(edit other)
+  expect List.filled_by(4, _ => sender.must_offer().to) == [1, 1, 1, 2]
+}
+
+test "an acknowledgment raises the link's quality" {
+  var sender = radio_with(0, [1, 2]), receiver = radio_with(1, [])
+  sender.listen_to(edit receiver)
+  sender.hear_ack(receiver.must_accept(sender.must_offer()), 0)
+  expect sender.offer(1) is none
+  expect sender.neighbors.known.map(each => each.quality) == [74]
+}
+
+test "a beacon goes out when the backlog changes, and otherwise every ten seconds" {
+  var radio = radio_with(0, []), sent = List<(Int, Int)>()
+  for now in 0..25 {
+    if now == 13 { expect radio.store(reading(now)) }
+    if radio.beacon(now) is some(beacon) { sent.push((now, beacon.number)) }
+  }
+
+  expect sent == [(0, 0), (10, 1), (13, 2), (23, 3)]
+}
