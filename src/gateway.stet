@@ -1,0 +1,26 @@
+// The rules that each gateway follows. It has no queue, so every backlog slopes down toward it.
+import ./frames { Ack, Advert, Beacon, NodeId, Seconds, Transfer }
+import ./ledger { Delivery, Ledger }
+
+pub type Gateway { pub readonly id: NodeId, next_beacon: Size = 0 }
+
+pub fn Gateway.new(id: NodeId) -> Gateway { Gateway { id } }
+
+fn Gateway.advert(self) -> Advert { Advert { from: @id, role: :gateway, backlog: 0 } }
+
+// A gateway has mains power, so it sends a beacon every second. That lets a radio regain trust in
+// the link quickly after a run of losses.
+pub fn Gateway.beacon(edit self) -> Beacon {
+  beacon = Beacon { advert: @advert(), number: @next_beacon }
+  @next_beacon += 1
+  beacon
+}
+
+// Acknowledges every transfer, even a copy, since its sender would otherwise keep it for ever.
+pub fn Gateway.receive(self, transfer: Transfer, now: Seconds, edit ledger: Ledger) -> Ack {
+  claim ledger.has(transfer.reading.id)
+  claim result.to == transfer.from and result.ticket == transfer.ticket
+
+  ledger.record(Delivery { reading: transfer.reading, gateway: @id, at: now })
+  Ack { advert: @advert(), to: transfer.from, ticket: transfer.ticket }
+}
