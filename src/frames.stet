@@ -8,6 +8,7 @@ pub type Seconds = Size
 pub type Role =
   | gateway  // passes readings out of the yard, so its backlog is always 0
   | relay    // a container's radio
+  | leaving  // the radio of a container that's about to depart, which accepts nothing
 
 // What a node tells its neighbors about itself.
 pub data Advert { from: NodeId, role: Role, backlog: u32 }

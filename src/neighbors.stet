@@ -33,11 +33,16 @@ pub fn Neighbor.penalty(self, hop_penalty: u32) -> Int {
 pub fn Neighbor.drop_from(self, backlog: u32) -> Int { Int(backlog) - Int(@advert.backlog) }
 
 pub spec fn is_downhill(neighbor: Neighbor, backlog: u32, hop_penalty: u32) -> Bool {
-  backlog - neighbor.advert.backlog > neighbor.penalty(hop_penalty)
+  neighbor.advert.role is not :leaving
+    and backlog - neighbor.advert.backlog > neighbor.penalty(hop_penalty)
 }
 
 pub spec fn weighted_drop(neighbor: Neighbor, backlog: u32) -> Int {
   (backlog - neighbor.advert.backlog) * neighbor.quality
+}
+
+pub spec fn has_room(neighbor: Neighbor, capacity: u32) -> Bool {
+  neighbor.advert.role is not :leaving and neighbor.advert.backlog < capacity
 }
 
 pub type Neighbors { pub readonly known: List<Neighbor> = [] }
@@ -107,7 +112,20 @@ pub fn Neighbors.steepest(self, backlog: u32, hop_penalty: u32) -> Neighbor? {
   // However the penalty is worked out, a reading never goes to a queue that's as long as this one.
   claim if result is some(chosen) { chosen.advert.backlog < backlog }
 
+  @best_drop(backlog, neighbor => neighbor.penalty(hop_penalty))
+}
+
+// Chooses who gets a departing container's next reading. The radio acts as if it were full and
+// penalties didn't exist, so any neighbor with room will do.
+pub fn Neighbors.roomiest(self, capacity: u32) -> Neighbor? {
+  claim (result is none) == every other in @known { not has_room(other, capacity) }
+  claim if result is some(chosen) { @known.has(chosen) and has_room(chosen, capacity) }
+
+  @best_drop(capacity, _ => 0)
+}
+
+fn Neighbors.best_drop(self, backlog: u32, penalty: fn(Neighbor) -> Int) -> Neighbor? {
   @known
-    .filter(neighbor => neighbor.drop_from(backlog) > neighbor.penalty(hop_penalty))
-    .max_by(neighbor => neighbor.drop_from(backlog) * neighbor.quality)
+    .filter(each => each.advert.role is not :leaving and each.drop_from(backlog) > penalty(each))
+    .max_by(each => each.drop_from(backlog) * each.quality)
 }

@@ -1,7 +1,7 @@
 // The rules that each container's radio follows. A radio sees only the frames that reach it and
 // the time, and answers with the frames to send.
 import ./frames { Ack, Advert, Beacon, NodeId, Reading, Seconds, Ticket, Transfer }
-import ./neighbors { Neighbor, Neighbors, beacon_period, is_downhill, weighted_drop }
+import ./neighbors { Neighbor, Neighbors, beacon_period, has_room, is_downhill, weighted_drop }
 
 // These are the same for every radio in a yard.
 pub data Tuning { capacity: u32, hop_penalty: u32 }
@@ -15,6 +15,7 @@ pub type Radio {
   pub readonly tuning: Tuning,
   pub readonly queue: Deque<Queued> = Deque(),  // The reading that has waited longest is first.
   pub readonly neighbors: Neighbors = Neighbors.new(),
+  pub readonly is_leaving: Bool = false,
   next_ticket: Ticket = 0,
   receipts: Map<NodeId, Ticket> = Map(),  // The last ticket that was accepted from each sender.
   awaited: NodeId? = none,                // Who has yet to acknowledge the last transfer.
@@ -31,7 +32,7 @@ pub fn Radio.is_full(self) -> Bool { @queue.size >= @tuning.capacity }
 fn Radio.advert(self) -> Advert {
   claim result.from == @id and result.backlog == @queue.size
 
-  Advert { from: @id, role: :relay, backlog: @backlog() }
+  Advert { from: @id, role: if @is_leaving { :leaving } else { :relay }, backlog: @backlog() }
 }
 
 // Says that `after` is `before` with `reading` added at the back.
@@ -88,6 +89,18 @@ spec fn is_steepest(chosen: Neighbor, known: [Neighbor], backlog: u32, hop_penal
   }
 }
 
+// From now on, the radio refuses readings and hands off the ones that it has.
+pub fn Radio.prepare_to_leave(edit self) {
+  claim @is_leaving and @queue == old @queue
+
+  @is_leaving = true
+}
+
+fn Radio.next_hop(self) -> Neighbor? {
+  if @is_leaving { return @neighbors.roomiest(@tuning.capacity) }
+  @neighbors.steepest(@backlog(), @tuning.hop_penalty)
+}
+
 // Returns this second's transfer, if there's one to make. The reading stays in the queue until it's
 // acknowledged. A retry is a new decision, so it may go to another neighbor.
 pub fn Radio.offer(edit self, now: Seconds) -> Transfer? {
@@ -96,20 +109,36 @@ pub fn Radio.offer(edit self, now: Seconds) -> Transfer? {
     @queue.first() == Queued { ticket: sent.ticket, reading: sent.reading }
   }
 
-  claim if result is some(sent) {
-    any chosen in @neighbors.known {
-      chosen.advert.from == sent.to
-        and is_steepest(chosen, @neighbors.known, @backlog(), @tuning.hop_penalty)
+  claim @is_leaving == old @is_leaving
+
+  // An ordinary transfer.
+  claim if not @is_leaving {
+    if result is some(sent) {
+      any chosen in @neighbors.known {
+        chosen.advert.from == sent.to
+          and is_steepest(chosen, @neighbors.known, @backlog(), @tuning.hop_penalty)
+      }
+    } else {
+      every other in @neighbors.known { not is_downhill(other, @backlog(), @tuning.hop_penalty) }
     }
-  } else {
-    every other in @neighbors.known { not is_downhill(other, @backlog(), @tuning.hop_penalty) }
+  }
+
+  // A handoff.
+  claim if @is_leaving {
+    if result is some(sent) {
+      any chosen in @neighbors.known {
+        chosen.advert.from == sent.to and has_room(chosen, @tuning.capacity)
+      }
+    } else {
+      @queue.size == 0 or every other in @neighbors.known { not has_room(other, @tuning.capacity) }
+    }
   }
 
   if @awaited.take() is some(silent) { @neighbors.note_no_ack(silent) }
   @neighbors.forget_silent(now)
 
   oldest = try @queue.first()
-  chosen = try @neighbors.steepest(@backlog(), @tuning.hop_penalty)
+  chosen = try @next_hop()
   @awaited = chosen.advert.from
   Transfer { from: @id, to: chosen.advert.from, ticket: oldest.ticket, reading: oldest.reading }
 }
@@ -121,7 +150,7 @@ pub fn Radio.is_retry(self, transfer: Transfer) -> Bool {
 
 // Takes a neighbor's reading and acknowledges it, or refuses it in silence.
 pub fn Radio.receive(edit self, transfer: Transfer) -> Ack? {
-  claim (result is none) == (old @queue.size == @tuning.capacity)
+  claim (result is none) == (old @queue.size == @tuning.capacity or old @is_leaving)
   claim if result is none or (old self).is_retry(transfer) {
     @queue == old @queue
   } else {
@@ -135,7 +164,7 @@ pub fn Radio.receive(edit self, transfer: Transfer) -> Ack? {
   // A refused transfer mustn't leave a receipt, or its retry would be acknowledged and not stored.
   claim if result is none { identical(self, old self) }
 
-  if @is_full() { return none }
+  if @is_full() or @is_leaving { return none }
   if not @is_retry(transfer) {
     @enqueue(transfer.reading)
     @receipts[transfer.from] = transfer.ticket

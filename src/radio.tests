@@ -89,3 +89,30 @@ test "a beacon goes out when the backlog changes, and otherwise every ten second
 
   expect sent == [(0, 0), (10, 1), (13, 2), (23, 3)]
 }
+
+test "a departing radio hands everything to a neighbor with a longer queue" {
+  var leaver = radio_with(0, [1]), stayer = radio_with(1, [2, 3, 4])
+  leaver.listen_to(edit stayer)
+  expect leaver.offer(0) is none
+  leaver.prepare_to_leave()
+  leaver.hear_ack(stayer.must_accept(leaver.must_offer()), 0)
+  expect leaver.times().is_empty() and stayer.times() == [2, 3, 4, 1]
+}
+
+test "a departing radio offers nothing to a full neighbor, or to one that's departing too" {
+  var leaver = radio_with(0, [1]), full = radio_with(1, [2, 3, 4, 5]), other = radio_with(2, [])
+  leaver.prepare_to_leave()
+  other.prepare_to_leave()
+  leaver.listen_to(edit full)
+  leaver.listen_to(edit other)
+  expect leaver.offer(0) is none
+}
+
+test "a departing radio refuses readings, and its next beacon stops them coming" {
+  var sender = radio_with(0, [1, 2, 3, 4]), leaver = radio_with(1, [])
+  sender.listen_to(edit leaver)
+  leaver.prepare_to_leave()
+  expect leaver.receive(sender.must_offer()) is none
+  sender.listen_to(edit leaver, now: 1)
+  expect sender.offer(1) is none
+}
