@@ -1,0 +1,78 @@
+const sample = """
+  run 2h        # A comment.
+  interval 90s
+  capacity 5
+  penalty 0
+
+  gateway G 0,0 tier 3
+  reefers 1,0 A B
+  at 1m depart A in 2m
+  at 2m move A to 2,7
+  at 3m boxes 1,0 W-1
+  """
+
+test "a scenario has its settings, its members, and its events in time order" {
+  scenario = parse(sample)
+  expect (scenario.length, scenario.interval) == (7200, 90)
+  expect scenario.tuning == Tuning { capacity: 5, hop_penalty: 0 }
+  expect scenario.members.map(member => "{member.name} {member.kind}")
+    == ["G gateway", "A reefer", "B reefer", "W-1 box"]
+  expect scenario.events == [
+    Event { at: 0, action: :raise_mast(0, Spot { x: 0, y: 0 }, 3) },
+    Event { at: 0, action: :arrive(1, Spot { x: 1, y: 0 }) },
+    Event { at: 0, action: :arrive(2, Spot { x: 1, y: 0 }) },
+    Event { at: 60, action: :give_notice(1) },
+    Event { at: 120, action: :move(1, Spot { x: 2, y: 7 }) },
+    Event { at: 180, action: :leave(1) },
+    Event { at: 180, action: :arrive(3, Spot { x: 1, y: 0 }) },
+  ]
+}
+
+test "an empty scenario has the default settings" {
+  scenario = parse("")
+  expect (scenario.length, scenario.interval) == (3600, 60)
+  expect scenario.tuning == Tuning { capacity: 16, hop_penalty: 1 }
+}
+
+// Puts these lines after two good ones, and returns the complaint.
+fn mistake_in(lines: Str) -> Text {
+  _ = parse("gateway G 0,0 tier 1\nreefers 1,0 A\n{lines}") catch e {
+    return "{e.line_number}: {e.message}"
+  }
+
+  "none"
+}
+
+test mistake_in {
+  "fly A"                                    => "3: unknown word: fly"
+  "move A 2,0"                               => "3: expected a line like `move NAME to X,Y`"
+  "reefers 2,0"                              => "3: expected a line like `reefers X,Y NAME...`"
+  "at 5s"                                    => "3: expected an event after the time"
+  "at 5s run 1h"                             => "3: expected a line like `run TIME`"
+  "capacity 0"                               => "3: this can't be 0"
+  "interval 0s"                              => "3: this can't be 0"
+  "penalty -1"                               => "3: expected a whole number below 2^32, not -1"
+  "move A to 2"                              => "3: expected a spot like 3,1, not 2"
+  "move A to 0,0"                            => "3: a gateway stands at 0,0"
+  "move G to 2,0"                            => "3: G isn't a container"
+  "move B to 2,0"                            => "3: nothing named B has arrived"
+  "boxes 2,0 A"                              => "3: the name A has been used"
+  "at 59m move A to 2,0"                     => "none"
+  "at 1h move A to 2,0"                      => "3: the run has ended by then"
+  "at 9s move A to 2,0\nat 8s move A to 3,0" => "4: this is earlier than the line before it"
+  "depart A in 5s\nat 4s depart A in 5s"     => "4: A is already departing"
+  "depart A in 5s\nat 5s move A to 2,0"      => "4: A has left"
+}
+
+test "a bad time, name, mast or order of lines is refused" {
+  time = each("5", "m", "1.5h", "4294967296s", "1193047h")
+  expect mistake_in("run {time}")
+    == "3: expected a time like 90s, 5m or 2h, below 2^32 seconds, not {time}"
+  expect mistake_in("boxes 2,0 a,b")
+    == "3: a name has only ASCII letters, digits, - and _, unlike a,b"
+  place = each("0,0", "1,0")
+  expect mistake_in("gateway H {place} tier 2")
+    == "3: a gateway needs a spot of its own, and {place} has been used"
+  expect mistake_in("at 1s move A to 2,0\nrun 1s")
+    == "4: a line without `at` has to come before those with it"
+}
