@@ -1,0 +1,107 @@
+import ./scenario { parse }
+
+fn played(text: Str, seed: Int = 1) -> Network {
+  var network = Network.new(parse(text), seed)
+  network.run_until(network.scenario.length)
+  network
+}
+
+// Counts the readings from `name` that reached `gateway` in a span of minutes.
+fn Network.arrivals(self, name: Str, gateway: Str, from: Int, to: Int) -> Int {
+  @ledger.deliveries.count(
+    each => @scenario.members[each.reading.id.origin].name == name
+      and @scenario.members[each.gateway].name == gateway
+      and from * 60 <= each.at < to * 60
+  )
+}
+
+test "a container beside a gateway has each reading delivered at once" {
+  network = played("run 10m\ngateway G 0,0 tier 1\nreefers 1,0 A")
+  expect network.ledger.deliveries.map(each => each.delay()) == List.filled(10, 0)
+  expect network.congestion[1] == Congestion { peak: 1 }
+  expect (network.transfers_sent, network.acks_lost) == (10, 0)
+}
+
+test "readings are passed along a row, and a slope of them stays behind" {
+  network = played("run 30m\ngateway G 0,0 tier 1\nreefers 1,0 A\nreefers 2,0 B\nreefers 3,0 C")
+  expect network.stored.size == 90 and network.ledger.deliveries.size == 87
+  expect network.devices.map(each => if each is :reefer(it) { it.carried().size } else { 0 })
+    == [0, 0, 1, 2]
+}
+
+test "a radio that nobody hears fills up, and keeps its oldest readings" {
+  network = played("run 10s\ninterval 1s\ncapacity 3\nreefers 1,0 A")
+  expect network.queued().map(id => id.taken_at) == [0, 1, 2]
+  expect network.congestion == [Congestion { peak: 3, seconds_full: 8, skipped: 7 }]
+}
+
+test "readings stop at a new wall, and flow again once a relay can see around it" (seed: Int) {
+  network = played(
+    """
+      run 30m
+      gateway G 0,0 tier 1
+      reefers 2,0 A
+      reefers 9,9 Relay
+      at 10m boxes 1,0 Wall
+      at 20m move Relay to 1,1
+      """,
+    seed,
+  )
+  expect network.arrivals("A", "G", 0, 10) >= 9
+  expect network.arrivals("A", "G", 10, 20) == 0
+  expect network.arrivals("A", "G", 20, 30) >= 15
+}
+
+test "a moved container finds the gateway at its new place" (seed: Int) {
+  network = played(
+    "run 20m\ngateway G 0,0 tier 1\ngateway H 9,0 tier 1\nreefers 1,0 A\nat 10m move A to 8,0",
+    seed,
+  )
+  expect network.arrivals("A", "G", 0, 20) == 10 and network.arrivals("A", "H", 10, 20) == 10
+}
+
+test "a departing container hands off one reading a second, and takes the rest with it" {
+  (notice, left) = each((0, 10), (4, 6), (30, 0))
+  network = played("""
+    run 20m
+    reefers 0,0 A
+    at 10m reefers 1,0 B
+    at 10m depart A in {notice}s
+    """)
+  [departure] = network.departures else panic("one container left")
+  expect (departure.at, departure.held_at_notice, departure.aboard.size) == (600 + notice, 10, left)
+  expect network.queued().count(id => id.origin == 0) == 10 - left
+}
+
+test "radios that crowd a relay are refused" {
+  network = played("""
+    run 1m
+    interval 2s
+    capacity 4
+    gateway G 0,1 tier 1
+    reefers 4,1 Relay
+    reefers 5,0 A
+    reefers 5,1 B
+    reefers 5,2 C
+    """)
+  expect network.congestion[1].refusals > 0 and network.congestion[1].peak == 4
+}
+
+test "the kept links are the yard's, after any moves and departures" (seed: Int) {
+  var rng = random.new(seed), text = "gateway G 5,2 tier 2\n"
+  for id in 0..12 {
+    kind = if id % 3 == 0 { "boxes" } else { "reefers" }
+    text += "{kind} {rng.below(12)},{rng.below(2)} C{id}\n"
+  }
+
+  for time in 1..12 {
+    text += "at {time}s move C{rng.between(time, 11)} to {rng.below(12)},{rng.below(2)}\n"
+    if rng.chance(0.3) { text += "at {time}s depart C{time} in 1s\n" }
+  }
+
+  var network = Network.new(parse(text), seed)
+  for time in 1..14 {
+    network.run_until(time)
+    expect network.links == List.filled_by(13, id => network.find_links(id))
+  }
+}
