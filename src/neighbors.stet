@@ -32,6 +32,17 @@ pub fn Neighbor.penalty(self, hop_penalty: u32) -> Int {
 // How far the backlog falls from a radio to this neighbor.
 pub fn Neighbor.drop_from(self, backlog: u32) -> Int { Int(backlog) - Int(@advert.backlog) }
 
+fn Neighbor.is_forgotten(self, now: Seconds) -> Bool { now - @heard_at > max_silence }
+
+fn Neighbor.quality_after(self, beacon: Beacon, now: Seconds) -> Quality {
+  // The listener has been switched off, so the beacons that it missed say nothing about the link.
+  if @is_forgotten(now) { return first_quality }
+
+  var quality = @quality
+  for _ in @last_beacon + 1..beacon.number { quality = after_loss(quality) }
+  after_success(quality)
+}
+
 pub spec fn is_downhill(neighbor: Neighbor, backlog: u32, hop_penalty: u32) -> Bool {
   neighbor.advert.role is not :leaving
     and backlog - neighbor.advert.backlog > neighbor.penalty(hop_penalty)
@@ -63,11 +74,9 @@ pub fn Neighbors.hear(edit self, beacon: Beacon, now: Seconds) {
 
   if beacon.number <= neighbor.last_beacon { return }  // It's late, or a repeat.
 
-  var quality = neighbor.quality
-  for _ in neighbor.last_beacon + 1..beacon.number { quality = after_loss(quality) }
   neighbor = Neighbor {
     advert: beacon.advert,
-    quality: after_success(quality),
+    quality: neighbor.quality_after(beacon, now),
     last_beacon: beacon.number,
     heard_at: now,
   }
@@ -91,7 +100,7 @@ pub fn Neighbors.note_no_ack(edit self, id: NodeId) {
 }
 
 pub fn Neighbors.forget_silent(edit self, now: Seconds) {
-  @known.retain(neighbor => now - neighbor.heard_at <= max_silence)
+  @known.retain(neighbor => not neighbor.is_forgotten(now))
 }
 
 // Chooses where an ordinary transfer goes, if anywhere.

@@ -69,3 +69,10 @@ test "a neighbor is forgotten after more than 40 silent seconds" {
   neighbors.forget_silent(141)
   expect neighbors.known.is_empty()
 }
+
+test "a radio that was switched off doesn't blame the link for the beacons that it missed" {
+  var neighbors = Neighbors.new()
+  neighbors.hear(beacon(0), 0)
+  neighbors.hear(beacon(600), 600)
+  expect neighbors.known.map(each => each.quality) == [70]
+}

@@ -5,7 +5,7 @@ import ./frames { Ack, NodeId, Reading, ReadingId, Seconds, Transfer }
 import ./gateway { Gateway }
 import ./ledger { Ledger }
 import ./radio { Radio }
-import ./scenario { Action, Scenario }
+import ./scenario { Action, Interference, Scenario }
 import ./yard { Link, Spot, Yard }
 
 // A refrigerated container.
@@ -41,6 +41,8 @@ pub type Network {
   yard: Yard = Yard.new(),
   devices: List<Device>,
   links: List<List<Link>>,  // Kept from the yard, since few seconds have a move.
+  down_until: List<Seconds>,
+  interference: List<Interference> = [],
   held_at_notice: Map<NodeId, Size> = Map(),
 }
 
@@ -53,6 +55,7 @@ pub fn Network.new(take scenario: Scenario, seed: Int) -> Network {
     congestion: List.filled(count, Congestion {}),
     devices: List.filled(count, Device.absent),
     links: List.filled(count, List<Link>()),
+    down_until: List.filled(count, 0),
   }
 }
 
@@ -81,6 +84,8 @@ fn Network.apply_events(edit self) {
     @events_done += 1
   }
 
+  @interference.retain(each => @now < each.until)
+
   var affected = Set<NodeId>()
   for spot in changed { affected.extend(@yard.within_range_of(spot)) }
   for id in affected { @links[id] = @find_links(id) }
@@ -108,6 +113,8 @@ fn Network.apply(edit self, action: Action, edit changed: Set<Spot>) {
       @yard.put(id, spot)
       changed.add(spot)
     }
+    :outage(id, until) => @down_until[id] = max(@down_until[id], until)
+    :interfere(interference) => @interference.push(interference)
     :give_notice(id) => if edit @devices[id] is :reefer(reefer) {
       reefer.radio.prepare_to_leave()
       @held_at_notice[id] = reefer.radio.queue.size
@@ -136,9 +143,11 @@ fn Network.new_reefer(self, id: NodeId) -> Reefer {
 
 fn Network.take_readings(edit self) {
   for id in 0..@devices.size {
+    is_down = @is_down(id)
     :reefer(reefer) = edit @devices[id] else continue
     if reefer.next_reading_at != @now or reefer.radio.is_leaving { continue }
     reefer.next_reading_at += @scenario.interval
+    if is_down { continue }
     reading = Reading {
       id: ReadingId { origin: id, taken_at: @now },
       tenths_celsius: i16(reefer.sensor.between(-190, -170)),
@@ -154,15 +163,25 @@ fn Network.take_readings(edit self) {
   }
 }
 
-fn Network.gets_across(edit self, link: Link) -> Bool { @air.below(100) < link.percent }
+fn Network.is_down(self, id: NodeId) -> Bool { @now < @down_until[id] }
 
-fn Network.reaches(edit self, from: NodeId, to: NodeId) -> Bool {
+fn Network.gets_across(edit self, link: Link, is_ack: Bool) -> Bool {
+  if @is_down(link.to) { return false }
+  for each in @interference {
+    if (is_ack or not each.is_only_acks) and @air.below(100) < each.percent { return false }
+  }
+
+  @air.below(100) < link.percent
+}
+
+fn Network.reaches(edit self, from: NodeId, to: NodeId, is_ack: Bool) -> Bool {
   link = @links[from].first_where(each => each.to == to) else return false
-  @gets_across(link)
+  @gets_across(link, is_ack)
 }
 
 fn Network.send_beacons(edit self) {
   for id in 0..@devices.size {
+    if @is_down(id) { continue }
     beacon = match edit @devices[id] {
       :reefer(reefer) => reefer.radio.beacon(@now) else continue
       :gateway(gateway) => gateway.beacon()
@@ -171,7 +190,7 @@ fn Network.send_beacons(edit self) {
 
     for at in 0..@links[id].size {
       link = @links[id][at]
-      if not @gets_across(link) { continue }
+      if not @gets_across(link, is_ack: false) { continue }
       if edit @devices[link.to] is :reefer(listener) { listener.radio.hear(beacon, @now) }
     }
   }
@@ -181,6 +200,7 @@ fn Network.send_beacons(edit self) {
 fn Network.send_transfers(edit self) {
   var transfers = List<Transfer>()
   for id in 0..@devices.size {
+    if @is_down(id) { continue }
     :reefer(reefer) = edit @devices[id] else continue
     if reefer.radio.offer(@now) is some(transfer) { transfers.push(transfer) }
   }
@@ -188,7 +208,7 @@ fn Network.send_transfers(edit self) {
   @transfers_sent += transfers.size
   @air.shuffle(edit transfers)
   for transfer in transfers {
-    if not @reaches(transfer.from, transfer.to) { continue }
+    if not @reaches(transfer.from, transfer.to, is_ack: false) { continue }
     if @deliver(transfer) is some(ack) { @send_ack(ack) }
   }
 }
@@ -207,7 +227,7 @@ fn Network.deliver(edit self, transfer: Transfer) -> Ack? {
 }
 
 fn Network.send_ack(edit self, ack: Ack) {
-  if not @reaches(ack.advert.from, ack.to) {
+  if not @reaches(ack.advert.from, ack.to, is_ack: true) {
     @acks_lost += 1
     return
   }

@@ -105,3 +105,30 @@ test "the kept links are the yard's, after any moves and departures" (seed: Int)
     expect network.links == List.filled_by(13, id => network.find_links(id))
   }
 }
+
+const beside_gateway = "run 20m\ngateway G 0,0 tier 1\nreefers 1,0 A\n"
+
+test "readings wait out a gateway's outage or total noise, and then all arrive" (seed: Int) {
+  fault = each("outage G", "noise 100%")
+  network = played("{beside_gateway}at 5m {fault} for 10m\nat 6m {fault} for 1m", seed)
+  expect network.arrivals("A", "G", 5, 15) == 0 and network.arrivals("A", "G", 15, 16) == 11
+  expect network.ledger.deliveries.size == 20
+}
+
+test "a radio that's down measures and sends nothing, but keeps its queue" (seed: Int) {
+  network = played("{beside_gateway}outage G for 6m\nat 5m outage A for 10m", seed)
+  expect network.arrivals("A", "G", 0, 15) == 0 and network.arrivals("A", "G", 15, 16) == 6
+  expect network.stored.size == 10
+}
+
+test "a fault lasts for exactly its time" {
+  fault = each("outage G", "noise 100%")
+  network = played("interval 1s\n{beside_gateway}at 5s {fault} for 2s")
+  expect network.ledger.deliveries[4..6].map(each => each.at) == [4, 7]
+}
+
+test "lost acknowledgments make copies, and each reading is still listed once" {
+  network = played("{beside_gateway}lose-acks 70% for 15m")
+  expect network.ledger.deliveries.map(each => each.reading.id) == network.stored
+  expect network.acks_lost > 10 and network.ledger.copies_dropped == network.acks_lost
+}

@@ -8,12 +8,19 @@ pub type Kind = reefer | box | gateway
 
 pub data Member { name: Text, kind: Kind }
 
+pub type Percent = u32 where it <= 100
+
+// Loses a share of the frames throughout the yard, on top of what each link loses.
+pub data Interference { percent: Percent, is_only_acks: Bool, until: Seconds }
+
 pub type Action =
   | raise_mast(NodeId, Spot, tier: u32)
   | arrive(NodeId, Spot)
   | move(NodeId, Spot)
   | give_notice(NodeId)  // The container is told that it's about to leave.
   | leave(NodeId)
+  | outage(NodeId, until: Seconds)
+  | interfere(Interference)
 
 pub data Event { at: Seconds, action: Action }
 
@@ -101,6 +108,16 @@ fn Parser.read_event(edit self, words: [Str]) {
       @schedule(:give_notice(id))
       @scenario.events.push(Event { at, action: :leave(id) })
     }
+    ["outage", name, "for", span] => {
+      id = @present(name)
+      if @scenario.members[id].kind is :box { fail BadLine { message: "{name} has no radio" } }
+      @schedule(:outage(id, @now + parse_time(span)))
+    }
+    ["noise" | "lose-acks", share, "for", span] => @schedule(:interfere(Interference {
+      percent: parse_percent(share),
+      is_only_acks: words[0] == "lose-acks",
+      until: @now + parse_time(span),
+    }))
     else => fail BadLine { message: expected_form(words.first()) }
   }
 }
@@ -116,6 +133,9 @@ const forms: List<Text> = [
   "boxes X,Y NAME...",
   "move NAME to X,Y",
   "depart NAME in TIME",
+  "outage NAME for TIME",
+  "noise N% for TIME",
+  "lose-acks N% for TIME",
 ]
 
 fn expected_form(keyword: Str?) -> Text {
@@ -171,6 +191,12 @@ fn parse_number(word: Str) -> u32 {
 
 fn above_zero(number: u32) -> Positive {
   Positive.of(number) else fail BadLine { message: "this can't be 0" }
+}
+
+fn to_percent(word: Str) -> Percent? { Percent.of(try to_u32(try word.strip_suffix("%"))) }
+
+fn parse_percent(word: Str) -> Percent {
+  to_percent(word) else fail BadLine { message: "expected a share from 0% to 100%, not {word}" }
 }
 
 fn parse_spot(word: Str) -> Spot {

@@ -57,6 +57,9 @@ test mistake_in {
   "move G to 2,0"                            => "3: G isn't a container"
   "move B to 2,0"                            => "3: nothing named B has arrived"
   "boxes 2,0 A"                              => "3: the name A has been used"
+  "boxes 2,0 W\noutage W for 1m"             => "4: W has no radio"
+  "noise 101% for 1m"                        => "3: expected a share from 0% to 100%, not 101%"
+  "lose-acks 5 for 1m"                       => "3: expected a share from 0% to 100%, not 5"
   "at 59m move A to 2,0"                     => "none"
   "at 1h move A to 2,0"                      => "3: the run has ended by then"
   "at 9s move A to 2,0\nat 8s move A to 3,0" => "4: this is earlier than the line before it"
