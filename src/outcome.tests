@@ -1,0 +1,88 @@
+import random
+import ./scenario { parse }
+
+test percentile {
+  [], 50           => none
+  [7], 1           => 7
+  [4, 1, 3, 2], 50 => 2
+  [4, 1, 3, 2], 51 => 3
+  [9, 1, 1], 100   => 9
+}
+
+test "the periods cover the run, even when it doesn't divide evenly" {
+  outcome =
+    play(parse("run 25s\ninterval 1s\ngateway G 0,0 tier 1\nreefers 1,0 A\nreefers 9,9 B"), 1)
+  expect outcome.periods.map(period => period.start) == [0, 3, 6, 9, 12, 15, 18, 21, 24]
+  expect outcome.periods.map(period => period.delays.size) == [3, 3, 3, 3, 3, 3, 3, 3, 1]
+  expect outcome.periods.map(period => period.queued) == [3, 6, 9, 12, 15, 16, 16, 16, 16]
+}
+
+test "a reading that leaves isn't lost if a gateway already has it" {
+  outcome = play(
+    parse(
+      "run 5m\ngateway G 0,0 tier 1\nreefers 1,0 A\nlose-acks 100% for 5m\nat 3m depart A in 9s"
+    ),
+    1,
+  )
+  stored = outcome.network.stored
+  expect outcome.network.departures[0].aboard == stored and stored.size == 3
+  expect outcome.left_with == [stored[1..]] and outcome.still_queued.is_empty()
+}
+
+// B gets a copy of A's first reading, but A never learns of it.
+const unacknowledged_handoff = """
+  run 5m
+  reefers 0,0 A
+  lose-acks 100% for 5m
+  at 3m reefers 1,0 B
+  at 3m depart A in 9s
+  """
+
+test "a reading that leaves isn't lost while a copy is queued in the yard" {
+  outcome = play(parse(unacknowledged_handoff), 1)
+  from_a = outcome.network.stored.filter(id => id.origin == 0)
+  expect outcome.still_queued.filter(id => id.origin == 0) == from_a[..1]
+  expect outcome.left_with == [from_a[1..]]
+}
+
+test "a reading whose copies leave on two containers is put down to the later one" {
+  outcome = play(parse("{unacknowledged_handoff}\nat 4m depart B in 0s"), 1)
+  from_a = outcome.network.stored.filter(id => id.origin == 0)
+  expect outcome.left_with.map(ids => ids.filter(id => id.origin == 0))
+    == [from_a[1..], from_a[..1]]
+}
+
+// Writes a crowded yard with two gateways, in which something happens every 15 seconds.
+fn random_scenario(seed: Int) -> Text {
+  var rng = random.new(seed)
+  var text = "run 3m\ninterval {rng.between(1, 20)}s\ncapacity {rng.between(1, 8)}\n"
+  text += "penalty {rng.below(3)}\ngateway G 0,0 tier 2\ngateway H 6,2 tier 1\n"
+  for id in 0..12 { text += "reefers {rng.between(1, 5)},{rng.below(3)} C{id}\n" }
+  for step in 0..12 {
+    name = "C{rng.between(step, 11)}"  // Only those before `step` can have departed.
+    spot = "{rng.between(1, 5)},{rng.below(3)}"
+    span = "{rng.below(40)}s"
+    event = match rng.below(8) {
+      0 => "move {name} to {spot}"
+      1 => "boxes {spot} W{step}"
+      2 => "outage {name} for {span}"
+      3 => "outage G for {span}"
+      4 => "noise {rng.below(101)}% for {span}"
+      5 => "lose-acks {rng.below(101)}% for {span}"
+      else => "depart C{step} in {span}"
+    }
+
+    text += "at {step * 15}s {event}\n"
+  }
+
+  text
+}
+
+test "in any yard, each reading ends up in exactly one place" (seed: Int) {
+  outcome = play(parse(random_scenario(seed)), seed)
+  delivered = outcome.network.ledger.deliveries.map(delivery => delivery.reading.id)
+  accounted = delivered + outcome.still_queued + outcome.left_with.flat_map(ids => ids)
+  expect accounted.size == outcome.network.stored.size
+  expect Set.of(accounted) == Set.of(outcome.network.stored)
+  expect Set.of(accounted).size == accounted.size
+}
