@@ -1,0 +1,152 @@
+// Puts an outcome into words.
+import unicode { Align, format_table }
+import ./frames { NodeId }
+import ./outcome { Outcome, percentile }
+
+const congested_rows = 5
+
+pub fn summary(outcome: Outcome) -> Text {
+  sections = [
+    fates(outcome),
+    delays(outcome),
+    traffic(outcome),
+    timeline(outcome),
+    congestion(outcome),
+    departures(outcome),
+    left_undelivered(outcome),
+  ]
+  sections.join("\n")
+}
+
+// The gateways' combined output, as CSV. A name can't hold anything that would need quotes.
+pub fn readings(outcome: Outcome) -> Text {
+  var csv = "container,taken_s,celsius,gateway,delivered_s\n"
+  for delivery in outcome.network.ledger.deliveries {
+    id = delivery.reading.id
+    celsius = (F64(delivery.reading.tenths_celsius) / 10.0).to_fixed(1)
+    gateway = name(outcome, delivery.gateway)
+    csv.add("{name(outcome, id.origin)},{id.taken_at},{celsius},{gateway},{delivery.at}\n")
+  }
+
+  csv
+}
+
+fn fates(outcome: Outcome) -> Text {
+  skipped = outcome.network.congestion.sum(radio => radio.skipped)
+  section(
+    "Readings",
+    [:left, :right],
+    [
+      ["taken", "{outcome.network.stored.size + skipped}"],
+      ["delivered", "{outcome.network.ledger.deliveries.size}"],
+      ["still queued", "{outcome.still_queued.size}"],
+      ["left undelivered", "{outcome.left_with.sum(ids => ids.size)}"],
+      ["no room in own radio", "{skipped}"],
+    ],
+  )
+}
+
+fn delays(outcome: Outcome) -> Text {
+  all = outcome.network.ledger.deliveries.map(delivery => delivery.delay())
+  waits = outcome.still_queued.map(id => outcome.network.now - id.taken_at)
+  section(
+    "Delays",
+    [:left, :right],
+    [
+      ["median", time_or_dash(percentile(all, 50))],
+      ["95th percentile", time_or_dash(percentile(all, 95))],
+      ["longest", time_or_dash(all.max())],
+      ["oldest still queued", time_or_dash(waits.max())],
+    ],
+  )
+}
+
+fn traffic(outcome: Outcome) -> Text {
+  network = outcome.network
+  section(
+    "Traffic",
+    [:left, :right],
+    [
+      ["transfers sent", "{network.transfers_sent}"],
+      ["refused by full radios", "{network.congestion.sum(radio => radio.refusals)}"],
+      ["acknowledgments lost", "{network.acks_lost}"],
+      ["copies dropped at gateways", "{network.ledger.copies_dropped}"],
+    ],
+  )
+}
+
+fn timeline(outcome: Outcome) -> Text {
+  var rows: List<List<Text>> = [["from", "delivered", "median delay", "queued at end"]]
+  for period in outcome.periods {
+    median = time_or_dash(percentile(period.delays, 50))
+    rows.push([time(period.start), "{period.delays.size}", median, "{period.queued}"])
+  }
+
+  section("Timeline", [:right, :right, :right, :right], rows)
+}
+
+fn congestion(outcome: Outcome) -> Text {
+  radios = outcome.network.congestion
+  worst = List
+    .filled_by(radios.size, id => id)
+    .filter(id => radios[id].peak > 0)
+    .sorted_by(id => (-radios[id].seconds_full, -Int(radios[id].peak)))
+  var rows: List<List<Text>> = [["radio", "peak queue", "full for", "refused", "no room for own"]]
+  for id in worst.first_items(congested_rows) {
+    radio = radios[id]
+    full_for = time(radio.seconds_full)
+    rows.push([name(outcome, id), "{radio.peak}", full_for, "{radio.refusals}", "{radio.skipped}"])
+  }
+
+  section("Most congested radios", [:left, :right, :right, :right, :right], rows)
+}
+
+fn departures(outcome: Outcome) -> Text {
+  var rows: List<List<Text>> = [["container", "left at", "held", "handed off", "undelivered"]]
+  for at, departure in outcome.network.departures {
+    rows.push([
+      name(outcome, departure.container),
+      time(departure.at),
+      "{departure.held_at_notice}",
+      "{departure.held_at_notice - departure.aboard.size}",
+      "{outcome.left_with[at].size}",
+    ])
+  }
+
+  section("Departures", [:left, :right, :right, :right, :right], rows)
+}
+
+fn left_undelivered(outcome: Outcome) -> Text {
+  var rows: List<List<Text>> = [["aboard", "reading of", "taken at"]]
+  for at, departure in outcome.network.departures {
+    for id in outcome.left_with[at] {
+      rows.push([name(outcome, departure.container), name(outcome, id.origin), time(id.taken_at)])
+    }
+  }
+
+  section("Readings that left undelivered", [:left, :left, :right], rows)
+}
+
+// A table that has only its row of headings is shown as "none".
+fn section(title: Str, alignments: [Align], rows: [List<Text>]) -> Text {
+  if rows.size == 1 { return "{title}\n  none\n" }
+  "{title}\n" + format_table(rows, alignments).lines().map(line => "  {line}\n").join("")
+}
+
+fn name(outcome: Outcome, id: NodeId) -> Text { outcome.network.scenario.members[id].name }
+
+fn time_or_dash(seconds: Int?) -> Text { time(seconds else return "-") }
+
+fn time(seconds: Int) -> Text {
+  parts = [(seconds / 3600, "h"), (seconds / 60 % 60, "m"), (seconds % 60, "s")]
+  text = parts.filter(part => part.0 > 0).map(part => "{part.0}{part.1}").join("")
+  if text.is_empty() { "0s" } else { text }
+}
+
+test time {
+  0      => "0s"
+  59     => "59s"
+  60     => "1m"
+  3601   => "1h1s"
+  90_061 => "25h1m1s"
+}
