@@ -1,6 +1,5 @@
 // Where the containers and gateways are, and who can hear whom. The yard is a grid of cubic cells,
 // and each container fills one, with its antenna taken to be at the center.
-import arrays
 import ./frames { NodeId }
 
 // A place on the ground, which holds a stack of containers or a gateway's mast.
@@ -44,15 +43,21 @@ fn cells_crossed(end: Cell) -> List<Cell> {
   pieces = 2 * max(end.x.abs(), 1) * max(end.y.abs(), 1) * max(end.z.abs(), 1)
   var cells = List<Cell>()
   for piece in 0..pieces {
-    [x, y, z] = arrays.map(
-      [end.x, end.y, end.z],
-      length => (length * (2 * piece + 1) + pieces).floor_div(2 * pieces),
-    )
-    cell = Cell { x, y, z }
+    cell = Cell {
+      x: nearest_to_middle(end.x, piece, pieces),
+      y: nearest_to_middle(end.y, piece, pieces),
+      z: nearest_to_middle(end.z, piece, pieces),
+    }
+
     if cell != end and cell != Cell { x: 0, y: 0, z: 0 } { cells.push_unique(cell) }
   }
 
   cells
+}
+
+// Cuts `length` into equal pieces, and rounds the middle of one of them to a whole number.
+fn nearest_to_middle(length: Int, piece: Int, pieces: Int) -> Int {
+  (length * (2 * piece + 1) + pieces).floor_div(2 * pieces)
 }
 
 fn Cell.plus(self, step: Cell) -> Cell { Cell { x: @x + step.x, y: @y + step.y, z: @z + step.z } }
