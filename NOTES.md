@@ -22,3 +22,25 @@
    has room and is staying.
 6. No frame passes through a steel container.
 7. The same scenario and seed give the same report.
+
+## Other rules
+- A radio sends its readings in the order that it queued them. A tie between neighbors goes to the
+  one that it has known longest.
+- A radio sends a beacon when its backlog or its role changes, and at least every 10 seconds. A
+  gateway sends one every second. A neighbor that's silent for over 40 seconds is forgotten.
+- A link's quality is estimated from missed beacons and acknowledgments, starting at 70%.
+- A departing container stops measuring when it gets notice. It hands off to the neighbor whose free
+  room, weighted by link quality, is greatest, and a gateway counts as an empty radio.
+- A radio that's switched off takes no readings, but keeps its queue.
+- A container's first reading comes at a random moment in its first interval. Temperatures are
+  random, from -19 to -17 °C.
+- A reading has "left undelivered" only if no gateway got it and no copy is in the yard when the run
+  ends. It's put down to the last container that left with a copy.
+- Delays cover delivered readings, up to their first arrival. The timeline's and the departures'
+  queue figures count copies, and the totals under "Readings" don't.
+- The report names the five radios that were full for longest, with ties going to the higher peak.
+- A line that touches only a container's edge or corner isn't blocked.
+- A gateway needs a spot that no stack ever uses. A name can't be reused, even after a departure.
+- If a setting is given twice, the later line wins. Numbers, and times in seconds, are below 2^32.
+- An `at` line at or after the end of the run is refused. A container whose notice outlasts the run
+  is still in the yard.
