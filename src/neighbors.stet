@@ -56,6 +56,19 @@ pub spec fn has_room(neighbor: Neighbor, capacity: u32) -> Bool {
   neighbor.advert.role is not :leaving and neighbor.advert.backlog < capacity
 }
 
+pub spec fn weighted_room(neighbor: Neighbor, capacity: u32) -> Int {
+  (capacity - neighbor.advert.backlog) * neighbor.quality
+}
+
+// Says that a departing radio may hand off to `chosen`, and to none better.
+pub spec fn is_roomiest(chosen: Neighbor, known: [Neighbor], capacity: u32) -> Bool {
+  has_room(chosen, capacity) and every other in known {
+    if has_room(other, capacity) {
+      weighted_room(other, capacity) <= weighted_room(chosen, capacity)
+    }
+  }
+}
+
 pub type Neighbors { pub readonly known: List<Neighbor> = [] }
 
 pub fn Neighbors.new() -> Neighbors { Neighbors {} }
@@ -128,7 +141,7 @@ pub fn Neighbors.steepest(self, backlog: u32, hop_penalty: u32) -> Neighbor? {
 // penalties didn't exist, so any neighbor with room will do.
 pub fn Neighbors.roomiest(self, capacity: u32) -> Neighbor? {
   claim (result is none) == every other in @known { not has_room(other, capacity) }
-  claim if result is some(chosen) { @known.has(chosen) and has_room(chosen, capacity) }
+  claim if result is some(chosen) { @known.has(chosen) and is_roomiest(chosen, @known, capacity) }
 
   @best_drop(capacity, _ => 0)
 }

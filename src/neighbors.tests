@@ -45,6 +45,26 @@ test "a gateway takes a radio's last reading" {
   expect steepest_of([neighbor(1, 0, 100, :gateway)], backlog: 0) is none
 }
 
+fn roomiest_of(take known: List<Neighbor>) -> NodeId? {
+  Neighbors { known }.roomiest(capacity: 10).map(chosen => chosen.advert.from)
+}
+
+test "a handoff goes to the most free room, weighted by link quality" {
+  expect roomiest_of([neighbor(1, 9, 100), neighbor(2, 2, 100), neighbor(3, 5, 100)]) == 2
+  expect roomiest_of([neighbor(1, 4, 60), neighbor(2, 5, 100)]) == 2
+  expect roomiest_of([neighbor(1, 5, 100), neighbor(2, 1, 60)]) == 2
+}
+
+test "in a handoff a gateway ties with an empty radio, and the one heard first wins" {
+  (radio, gateway) = (neighbor(1, 0, 80), neighbor(2, 0, 80, :gateway))
+  expect roomiest_of([radio, gateway]) == 1
+  expect roomiest_of([gateway, radio]) == 2
+}
+
+test "a handoff tries the last free place on the worst link" {
+  expect roomiest_of([neighbor(1, 10, 100), neighbor(2, 0, 100, :leaving), neighbor(3, 9, 1)]) == 3
+}
+
 // It reads a little high here, because each run ends with a beacon that arrived.
 test "the estimate follows the share of beacons that arrive" {
   (step, expected) = each((1, 100), (2, 57), (4, 30))

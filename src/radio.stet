@@ -1,7 +1,9 @@
 // The rules that each container's radio follows. A radio sees only the frames that reach it and
 // the time, and answers with the frames to send.
 import ./frames { Ack, Advert, Beacon, NodeId, Reading, Seconds, Ticket, Transfer }
-import ./neighbors { Neighbor, Neighbors, beacon_period, has_room, is_downhill, weighted_drop }
+import ./neighbors {
+  Neighbor, Neighbors, beacon_period, has_room, is_downhill, is_roomiest, weighted_drop,
+}
 
 // These are the same for every radio in a yard.
 pub data Tuning { capacity: u32, hop_penalty: u32 }
@@ -127,7 +129,7 @@ pub fn Radio.offer(edit self, now: Seconds) -> Transfer? {
   claim if @is_leaving {
     if result is some(sent) {
       any chosen in @neighbors.known {
-        chosen.advert.from == sent.to and has_room(chosen, @tuning.capacity)
+        chosen.advert.from == sent.to and is_roomiest(chosen, @neighbors.known, @tuning.capacity)
       }
     } else {
       @queue.size == 0 or every other in @neighbors.known { not has_room(other, @tuning.capacity) }
