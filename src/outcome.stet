@@ -57,6 +57,12 @@ fn Outcome.trace_undelivered(edit self) {
 pub fn percentile(values: [Int], percent: Int) -> Int? {
   require 1 <= percent <= 100
 
+  claim (result is none) == values.is_empty()
+  claim if result is some(found) {
+    values.count(value => value < found) * 100 < values.size * percent
+      and values.count(value => value <= found) * 100 >= values.size * percent
+  }
+
   if values.is_empty() { return none }
   values.sorted()[(values.size * percent).ceil_div(100) - 1]
 }

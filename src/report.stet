@@ -1,6 +1,7 @@
 // Puts an outcome into words.
 import unicode { Align, format_table }
 import ./frames { NodeId }
+import ./network { Congestion }
 import ./outcome { Outcome, percentile }
 
 const congested_rows = 5
@@ -85,12 +86,32 @@ fn timeline(outcome: Outcome) -> Text {
   section("Timeline", [:right, :right, :right, :right], rows)
 }
 
-fn congestion(outcome: Outcome) -> Text {
-  radios = outcome.network.congestion
-  worst = List
-    .filled_by(radios.size, id => id)
+spec fn is_more_congested(a: Congestion, b: Congestion) -> Bool {
+  a.seconds_full > b.seconds_full or (a.seconds_full == b.seconds_full and a.peak > b.peak)
+}
+
+// Lists the radios that ever held a reading, with the most congested first.
+fn rank_by_congestion(radios: [Congestion]) -> List<NodeId> {
+  claim every id in result { id < radios.size and radios[id].peak > 0 }
+  claim every id in 0..radios.size {
+    if radios[id].peak > 0 { result.has(id) }
+  }
+
+  claim every later in 0..result.size {
+    every earlier in 0..later {
+      not is_more_congested(radios[result[later]], radios[result[earlier]])
+    }
+  }
+
+  List
+    .filled_by(radios.size, id => NodeId(id))
     .filter(id => radios[id].peak > 0)
     .sorted_by(id => (-radios[id].seconds_full, -Int(radios[id].peak)))
+}
+
+fn congestion(outcome: Outcome) -> Text {
+  radios = outcome.network.congestion
+  worst = rank_by_congestion(radios)
   var rows: List<List<Text>> = [["radio", "peak queue", "full for", "refused", "no room for own"]]
   for id in worst.first_items(congested_rows) {
     radio = radios[id]
