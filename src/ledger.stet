@@ -36,5 +36,8 @@ pub fn Ledger.record(edit self, delivery: Delivery) {
     @deliveries == old @deliveries + [delivery]
   }
 
+  // Each arrival is either listed or counted as a copy.
+  claim @deliveries.size + @copies_dropped == old @deliveries.size + old @copies_dropped + 1
+
   if @listed.add(delivery.reading.id) { @deliveries.push(delivery) } else { @copies_dropped += 1 }
 }

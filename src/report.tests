@@ -64,3 +64,18 @@ test "when two handoffs go for one free place, one is refused" {
     == ["transfers sent 2", "refused by full radios 1", "acknowledgments lost 0"]
   expect rows_of(congestion(outcome))[1] == "B 2 1s 1 0"
 }
+
+test "the CSV has each delivery's container, times, temperature and gateway" (seed: Int) {
+  yard = "gateway H 9,0 tier 1\nreefers 8,0 B\nreefers 7,0 C"
+  outcome = play(parse("run 20s\n{beside_gateway}{yard}"), seed)
+  names = ["G", "A", "H", "B", "C"]
+  expected = outcome.network.ledger.deliveries.map(each => {
+    (id, below_zero) = (each.reading.id, -each.reading.tenths_celsius)
+    celsius = "-{below_zero / 10}.{below_zero % 10}"
+    gateway = if names[id.origin] == "A" { "G" } else { "H" }
+    "{names[id.origin]},{id.taken_at},{celsius},{gateway},{each.at}"
+  })
+
+  expect rows_of(readings(outcome)) == expected
+  expect ["A,", "B,", "C,"].all(start => expected.any(row => row.starts_with(start)))
+}
