@@ -17,14 +17,25 @@ const first_quality = 70
 pub data Neighbor { advert: Advert, quality: Quality, last_beacon: Size, heard_at: Seconds }
 
 // Each frame moves the estimate an eighth of the way, so it follows a crane's move within seconds.
-fn after_success(quality: Quality) -> Quality { quality + (100 - quality).ceil_div(8) }
+fn after_success(quality: Quality) -> Quality {
+  claim result > quality or result == 100
 
-fn after_loss(quality: Quality) -> Quality { quality - (quality + 6) / 8 }
+  quality + (100 - quality).ceil_div(8)
+}
+
+fn after_loss(quality: Quality) -> Quality {
+  claim result < quality or result == 1
+
+  quality - (quality + 6) / 8
+}
 
 // The backlog difference that an ordinary transfer has to exceed. It counts the retries that a
 // reading is expected to need. `hop_penalty` stops two radios from passing one reading back and
 // forth, which a gateway never does.
 pub fn Neighbor.penalty(self, hop_penalty: u32) -> Int {
+  // A reading is expected to take 100 / quality tries, of which all but the first are retries.
+  claim result == 100 / @quality - 1 + if @advert.role is :gateway { 0 } else { hop_penalty }
+
   retries = (100 - @quality) / @quality
   if @advert.role is :gateway { retries } else { retries + hop_penalty }
 }
@@ -70,10 +81,48 @@ pub spec fn is_roomiest(chosen: Neighbor, known: [Neighbor], capacity: u32) -> B
 }
 
 pub type Neighbors { pub readonly known: List<Neighbor> = [] }
+  // A neighbor has one record, so no earlier backlog can linger beside its latest.
+  claim every later in 0..@known.size {
+    every earlier in 0..later { @known[earlier].advert.from != @known[later].advert.from }
+  }
 
-pub fn Neighbors.new() -> Neighbors { Neighbors {} }
+pub spec fn Neighbors.knows(self, id: NodeId) -> Bool {
+  any neighbor in @known { neighbor.advert.from == id }
+}
+
+pub spec fn Neighbors.has_on_record(self, advert: Advert) -> Bool {
+  any neighbor in @known { neighbor.advert == advert }
+}
+
+// Says that a beacon is neither late nor a repeat.
+pub spec fn Neighbors.is_news(self, beacon: Beacon) -> Bool {
+  every neighbor in @known {
+    if neighbor.advert.from == beacon.advert.from { beacon.number > neighbor.last_beacon }
+  }
+}
+
+// Says that `advert` is now on record, and that all the other nodes' records are as they were.
+pub spec fn is_recorded(before: Neighbors, after: Neighbors, advert: Advert) -> Bool {
+  after.has_on_record(advert)
+    and (every other in after.known { other.advert == advert or before.known.has(other) })
+    and (every other in before.known { other.advert.from == advert.from or after.known.has(other) })
+}
+
+pub fn Neighbors.new() -> Neighbors {
+  claim result.known.is_empty()
+
+  Neighbors {}
+}
 
 pub fn Neighbors.hear(edit self, beacon: Beacon, now: Seconds) {
+  claim if (old self).is_news(beacon) {
+    is_recorded(old self, self, beacon.advert)
+  } else {
+    self == old self
+  }
+
+  claim not @is_news(beacon)
+
   edit neighbor = @known.first_where(each => each.advert.from == beacon.advert.from) else {
     @known.push(Neighbor {
       advert: beacon.advert,
@@ -97,6 +146,12 @@ pub fn Neighbors.hear(edit self, beacon: Beacon, now: Seconds) {
 
 // An acknowledgment shows that the link works both ways, and brings a fresh backlog.
 pub fn Neighbors.note_ack(edit self, advert: Advert, now: Seconds) {
+  claim if (old self).knows(advert.from) {
+    is_recorded(old self, self, advert)
+  } else {
+    self == old self
+  }
+
   edit neighbor = @known.first_where(each => each.advert.from == advert.from) else return
   neighbor = Neighbor {
     ..neighbor,
@@ -108,11 +163,22 @@ pub fn Neighbors.note_ack(edit self, advert: Advert, now: Seconds) {
 
 // A sender can't tell a refusal from a lost frame, so both count against the link.
 pub fn Neighbors.note_no_ack(edit self, id: NodeId) {
+  claim @known.size == old @known.size and every at, before in old @known {
+    @known[at]
+      == if before.advert.from == id {
+        Neighbor { ..before, quality: after_loss(before.quality) }
+      } else {
+        before
+      }
+  }
+
   edit neighbor = @known.first_where(each => each.advert.from == id) else return
   neighbor.quality = after_loss(neighbor.quality)
 }
 
 pub fn Neighbors.forget_silent(edit self, now: Seconds) {
+  claim @known == (old @known).filter(neighbor => now - neighbor.heard_at <= 40)
+
   @known.retain(neighbor => not neighbor.is_forgotten(now))
 }
 

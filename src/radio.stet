@@ -2,7 +2,8 @@
 // the time, and answers with the frames to send.
 import ./frames { Ack, Advert, Beacon, NodeId, Reading, Seconds, Ticket, Transfer }
 import ./neighbors {
-  Neighbor, Neighbors, beacon_period, has_room, is_downhill, is_roomiest, weighted_drop,
+  Neighbor, Neighbors, beacon_period, has_room, is_downhill, is_recorded, is_roomiest,
+  weighted_drop,
 }
 
 // These are the same for every radio in a yard.
@@ -24,6 +25,10 @@ pub type Radio {
   last_beacon: SentBeacon? = none,
 }
   claim @queue.size <= @tuning.capacity
+  // Only a frame from a neighbor can put a backlog or a role on record.
+  claim every method except [hear, hear_ack] {
+    every neighbor in @neighbors.known { (old @neighbors).has_on_record(neighbor.advert) }
+  }
 
 pub fn Radio.new(id: NodeId, tuning: Tuning) -> Radio { Radio { id, tuning } }
 
@@ -31,8 +36,16 @@ pub fn Radio.backlog(self) -> u32 { u32(@queue.size) }
 
 pub fn Radio.is_full(self) -> Bool { @queue.size >= @tuning.capacity }
 
+spec fn Radio.is_described_by(self, advert: Advert) -> Bool {
+  advert.from == @id and advert.backlog == @queue.size and match advert.role {
+    :relay => not @is_leaving
+    :leaving => @is_leaving
+    :gateway => false
+  }
+}
+
 fn Radio.advert(self) -> Advert {
-  claim result.from == @id and result.backlog == @queue.size
+  claim @is_described_by(result)
 
   Advert { from: @id, role: if @is_leaving { :leaving } else { :relay }, backlog: @backlog() }
 }
@@ -63,8 +76,13 @@ pub fn Radio.store(edit self, reading: Reading) -> Bool {
 
 // Returns a beacon if there's news, or if the neighbors might otherwise forget this radio.
 pub fn Radio.beacon(edit self, now: Seconds) -> Beacon? {
-  claim if result is some(sent) { sent.advert.backlog == @queue.size }
+  claim if result is some(sent) { @is_described_by(sent.advert) }
   claim @queue == old @queue
+
+  // It keeps quiet only while the last beacon that it sent is still true, and under 10 seconds old.
+  claim @last_beacon
+    == if result is some(beacon) { SentBeacon { beacon, at: now } } else { old @last_beacon }
+  claim @last_beacon is some(last) and @is_described_by(last.beacon.advert) and now - last.at < 10
 
   var beacon = Beacon { advert: @advert(), number: 0 }
   if @last_beacon is some(last) {
@@ -78,6 +96,11 @@ pub fn Radio.beacon(edit self, now: Seconds) -> Beacon? {
 
 pub fn Radio.hear(edit self, beacon: Beacon, now: Seconds) {
   claim @queue == old @queue
+  claim if (old @neighbors).is_news(beacon) {
+    is_recorded(old @neighbors, @neighbors, beacon.advert)
+  } else {
+    @neighbors == old @neighbors
+  }
 
   @neighbors.hear(beacon, now)
 }
@@ -112,6 +135,11 @@ pub fn Radio.offer(edit self, now: Seconds) -> Transfer? {
   }
 
   claim @is_leaving == old @is_leaving
+
+  // Each neighbor that was heard in the last 40 seconds is considered.
+  claim every neighbor in old @neighbors.known {
+    if now - neighbor.heard_at <= 40 { @neighbors.has_on_record(neighbor.advert) }
+  }
 
   // An ordinary transfer.
   claim if not @is_leaving {
@@ -160,7 +188,7 @@ pub fn Radio.receive(edit self, transfer: Transfer) -> Ack? {
   }
 
   claim if result is some(ack) {
-    ack.to == transfer.from and ack.ticket == transfer.ticket and ack.advert.backlog == @queue.size
+    ack.to == transfer.from and ack.ticket == transfer.ticket and @is_described_by(ack.advert)
   }
 
   // A refused transfer mustn't leave a receipt, or its retry would be acknowledged and not stored.
@@ -183,6 +211,12 @@ pub fn Radio.hear_ack(edit self, ack: Ack, now: Seconds) {
       and every at in 0..@queue.size { @queue[at] == (old @queue)[at + 1] }
   } else {
     @queue == old @queue
+  }
+
+  claim if (old @neighbors).knows(ack.advert.from) {
+    is_recorded(old @neighbors, @neighbors, ack.advert)
+  } else {
+    @neighbors == old @neighbors
   }
 
   @neighbors.note_ack(ack.advert, now)

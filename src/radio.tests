@@ -116,3 +116,11 @@ test "a departing radio refuses readings, and its next beacon stops them coming"
   sender.listen_to(edit leaver, now: 1)
   expect sender.offer(1) is none
 }
+
+test "a radio stops sending to a neighbor that has gone silent, unless it has acknowledged since" {
+  var sender = radio_with(0, [1, 2, 3, 4]), receiver = radio_with(1, [])
+  sender.listen_to(edit receiver)
+  sender.hear_ack(receiver.must_accept(sender.must_offer()), 30)
+  expect sender.offer(70) is not none
+  expect sender.offer(71) is none and sender.neighbors.known.is_empty()
+}
