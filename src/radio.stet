@@ -25,6 +25,14 @@ pub type Radio {
   last_beacon: SentBeacon? = none,
 }
   claim @queue.size <= @tuning.capacity
+  claim every method { @id == old @id and @tuning == old @tuning }
+  claim every method except [prepare_to_leave] { @is_leaving == old @is_leaving }
+  // Once it has notice, a radio takes on nothing more.
+  claim every method {
+    if old @is_leaving {
+      @is_leaving and every queued in @queue { (old @queue).has(queued) }
+    }
+  }
   // Only a frame from a neighbor can put a backlog or a role on record.
   claim every method except [hear, hear_ack] {
     every neighbor in @neighbors.known { (old @neighbors).has_on_record(neighbor.advert) }
@@ -58,18 +66,18 @@ spec fn is_extended(before: Deque<Queued>, after: Deque<Queued>, reading: Readin
 }
 
 fn Radio.enqueue(edit self, reading: Reading) {
-  proved require not @is_full()
+  proved require not @is_full() and not @is_leaving
 
   @queue.push_back(Queued { ticket: @next_ticket, reading })
   @next_ticket += 1
 }
 
-// Queues a reading from the radio's own sensor. Returns false if there's no room.
+// Queues a reading from the radio's own sensor. Returns false if the radio is full or departing.
 pub fn Radio.store(edit self, reading: Reading) -> Bool {
-  claim result == (old @queue.size < @tuning.capacity)
+  claim result == (old @queue.size < @tuning.capacity and not old @is_leaving)
   claim if result { is_extended(old @queue, @queue, reading) } else { @queue == old @queue }
 
-  if @is_full() { return false }
+  if @is_full() or @is_leaving { return false }
   @enqueue(reading)
   true
 }
@@ -133,8 +141,6 @@ pub fn Radio.offer(edit self, now: Seconds) -> Transfer? {
   claim if result is some(sent) {
     @queue.first() == Queued { ticket: sent.ticket, reading: sent.reading }
   }
-
-  claim @is_leaving == old @is_leaving
 
   // Each neighbor that was heard in the last 40 seconds is considered.
   claim every neighbor in old @neighbors.known {

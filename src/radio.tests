@@ -124,3 +124,9 @@ test "a radio stops sending to a neighbor that has gone silent, unless it has ac
   expect sender.offer(70) is not none
   expect sender.offer(71) is none and sender.neighbors.known.is_empty()
 }
+
+test "a departing radio refuses even its own sensor's reading" {
+  var leaver = radio_with(0, [1])
+  leaver.prepare_to_leave()
+  expect not leaver.store(reading(2)) and leaver.times() == [1]
+}
