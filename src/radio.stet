@@ -19,12 +19,25 @@ pub type Radio {
   pub readonly queue: Deque<Queued> = Deque(),  // The reading that has waited longest is first.
   pub readonly neighbors: Neighbors = Neighbors.new(),
   pub readonly is_leaving: Bool = false,
-  next_ticket: Ticket = 0,
-  receipts: Map<NodeId, Ticket> = Map(),  // The last ticket that was accepted from each sender.
-  awaited: NodeId? = none,                // Who has yet to acknowledge the last transfer.
+  pub readonly next_ticket: Ticket = 0,
+  // The last ticket that was accepted from each sender.
+  pub readonly receipts: Map<NodeId, Ticket> = Map(),
+  awaited: NodeId? = none,  // Who has yet to acknowledge the last transfer.
   last_beacon: SentBeacon? = none,
 }
   claim @queue.size <= @tuning.capacity
+  // The queue holds the latest tickets, in order, so no two of its readings share one.
+  claim every at, queued in @queue { queued.ticket == @next_ticket - @queue.size + at }
+  // A ticket is never given again, so it names one reading for good.
+  claim every method {
+    @next_ticket >= old @next_ticket and every queued in @queue {
+      queued.ticket >= old @next_ticket or (old @queue).has(queued)
+    }
+  }
+  claim every method except [hear_ack] {
+    every queued in old @queue { @queue.has(queued) }
+  }
+  claim every method except [receive] { identical(@receipts, old @receipts) }
   claim every method { @id == old @id and @tuning == old @tuning }
   claim every method except [prepare_to_leave] { @is_leaving == old @is_leaving }
   // Once it has notice, a radio takes on nothing more.
@@ -38,7 +51,11 @@ pub type Radio {
     every neighbor in @neighbors.known { (old @neighbors).has_on_record(neighbor.advert) }
   }
 
-pub fn Radio.new(id: NodeId, tuning: Tuning) -> Radio { Radio { id, tuning } }
+pub fn Radio.new(id: NodeId, tuning: Tuning) -> Radio {
+  claim result.queue.is_empty() and result.receipts.is_empty()
+
+  Radio { id, tuning }
+}
 
 pub fn Radio.backlog(self) -> u32 { u32(@queue.size) }
 
@@ -181,6 +198,9 @@ pub fn Radio.offer(edit self, now: Seconds) -> Transfer? {
 
 // Says whether this radio has already accepted this very transfer.
 pub fn Radio.is_retry(self, transfer: Transfer) -> Bool {
+  claim result
+    == any sender, ticket in @receipts { sender == transfer.from and ticket == transfer.ticket }
+
   @receipts.get(transfer.from) == transfer.ticket
 }
 
@@ -195,6 +215,12 @@ pub fn Radio.receive(edit self, transfer: Transfer) -> Ack? {
 
   claim if result is some(ack) {
     ack.to == transfer.from and ack.ticket == transfer.ticket and @is_described_by(ack.advert)
+  }
+
+  // An accepted transfer leaves a receipt for its own ticket, and for no other sender's.
+  claim if result is not none { @receipts.get(transfer.from) == transfer.ticket }
+  claim every other: NodeId {
+    other == transfer.from or @receipts.get(other) == (old @receipts).get(other)
   }
 
   // A refused transfer mustn't leave a receipt, or its retry would be acknowledged and not stored.

@@ -65,6 +65,15 @@ test "a reading that comes by a second time is stored again" {
   expect receiver.times() == [1]
 }
 
+test "two senders' tickets aren't confused, though they have the same number" {
+  var receiver = radio_with(0, [])
+  for from in [1, 2, 1, 2] {
+    _ = receiver.must_accept(Transfer { from, to: 0, ticket: 7, reading: reading(from) })
+  }
+
+  expect receiver.times() == [1, 2]
+}
+
 test "a radio turns to another neighbor when one stops answering" {
   var sender = radio_with(0, [1, 2, 3, 4]), silent = radio_with(1, []), other = radio_with(2, [5])
   sender.listen_to(edit silent)
