@@ -8,7 +8,7 @@ fn played(text: Str, seed: Int = 1) -> Network {
 
 // Counts the readings from `name` that reached `gateway` in a span of minutes.
 fn Network.arrivals(self, name: Str, gateway: Str, from: Int, to: Int) -> Int {
-  @ledger.deliveries.count(
+  @nodes.ledger.deliveries.count(
     each => @scenario.members[each.reading.id.origin].name == name
       and @scenario.members[each.gateway].name == gateway
       and from * 60 <= each.at < to * 60
@@ -17,21 +17,21 @@ fn Network.arrivals(self, name: Str, gateway: Str, from: Int, to: Int) -> Int {
 
 test "a container beside a gateway has each reading delivered at once" {
   network = played("run 10m\ngateway G 0,0 tier 1\nreefers 1,0 A")
-  expect network.ledger.deliveries.map(each => each.delay()) == List.filled(10, 0)
+  expect network.nodes.ledger.deliveries.map(each => each.delay()) == List.filled(10, 0)
   expect network.congestion[1] == Congestion { peak: 1 }
   expect (network.transfers_sent, network.acks_lost) == (10, 0)
 }
 
 test "readings are passed along a row, and a slope of them stays behind" {
   network = played("run 30m\ngateway G 0,0 tier 1\nreefers 1,0 A\nreefers 2,0 B\nreefers 3,0 C")
-  expect network.stored.size == 90 and network.ledger.deliveries.size == 87
-  expect network.devices.map(each => if each is :reefer(it) { it.carried().size } else { 0 })
+  expect network.nodes.stored.size == 90 and network.nodes.ledger.deliveries.size == 87
+  expect network.nodes.devices.map(each => if each is :radio(it) { it.queue.size } else { 0 })
     == [0, 0, 1, 2]
 }
 
 test "a radio that nobody hears fills up, and keeps its oldest readings" {
   network = played("run 10s\ninterval 1s\ncapacity 3\nreefers 1,0 A")
-  expect network.queued().map(id => id.taken_at) == [0, 1, 2]
+  expect network.nodes.queued().map(id => id.taken_at) == [0, 1, 2]
   expect network.congestion == [Congestion { peak: 3, seconds_full: 8, skipped: 7 }]
 }
 
@@ -68,9 +68,9 @@ test "a departing container hands off one reading a second, and takes the rest w
     at 10m reefers 1,0 B
     at 10m depart A in {notice}s
     """)
-  [departure] = network.departures else panic("one container left")
+  [departure] = network.nodes.departures else panic("one container left")
   expect (departure.at, departure.held_at_notice, departure.aboard.size) == (600 + notice, 10, left)
-  expect network.queued().count(id => id.origin == 0) == 10 - left
+  expect network.nodes.queued().count(id => id.origin == 0) == 10 - left
 }
 
 test "radios that crowd a relay are refused" {
@@ -112,23 +112,23 @@ test "readings wait out a gateway's outage or total noise, and then all arrive" 
   fault = each("outage G", "noise 100%")
   network = played("{beside_gateway}at 5m {fault} for 10m\nat 6m {fault} for 1m", seed)
   expect network.arrivals("A", "G", 5, 15) == 0 and network.arrivals("A", "G", 15, 16) == 11
-  expect network.ledger.deliveries.size == 20
+  expect network.nodes.ledger.deliveries.size == 20
 }
 
 test "a radio that's down measures and sends nothing, but keeps its queue" (seed: Int) {
   network = played("{beside_gateway}outage G for 6m\nat 5m outage A for 10m", seed)
   expect network.arrivals("A", "G", 0, 15) == 0 and network.arrivals("A", "G", 15, 16) == 6
-  expect network.stored.size == 10
+  expect network.nodes.stored.size == 10
 }
 
 test "a fault lasts for exactly its time" {
   fault = each("outage G", "noise 100%")
   network = played("interval 1s\n{beside_gateway}at 5s {fault} for 2s")
-  expect network.ledger.deliveries[4..6].map(each => each.at) == [4, 7]
+  expect network.nodes.ledger.deliveries[4..6].map(each => each.at) == [4, 7]
 }
 
 test "lost acknowledgments make copies, and each reading is still listed once" {
   network = played("{beside_gateway}lose-acks 70% for 15m")
-  expect network.ledger.deliveries.map(each => each.reading.id) == network.stored
-  expect network.acks_lost > 10 and network.ledger.copies_dropped == network.acks_lost
+  expect network.nodes.ledger.deliveries.map(each => each.reading.id) == network.nodes.stored
+  expect network.acks_lost > 10 and network.nodes.ledger.copies_dropped == network.acks_lost
 }

@@ -22,10 +22,10 @@ pub fn play(take scenario: Scenario, seed: Int) -> Outcome {
   var network = Network.new(scenario, seed), periods = List<Period>()
   while network.now < length {
     start = network.now
-    listed = network.ledger.deliveries.size
+    listed = network.nodes.ledger.deliveries.size
     network.run_until(min(start + length.ceil_div(period_count), length))
-    delays = network.ledger.deliveries[listed..].map(delivery => delivery.delay())
-    periods.push(Period { start, delays, queued: network.queued().size })
+    delays = network.nodes.ledger.deliveries[listed..].map(delivery => delivery.delay())
+    periods.push(Period { start, delays, queued: network.nodes.queued().size })
   }
 
   var outcome = Outcome { network, periods, still_queued: [], left_with: [] }
@@ -35,15 +35,15 @@ pub fn play(take scenario: Scenario, seed: Int) -> Outcome {
 
 // A reading that was aboard a departing container isn't lost if another copy stayed behind.
 fn Outcome.trace_undelivered(edit self) {
-  queued = Set.of(@network.queued())
+  queued = Set.of(@network.nodes.queued())
   var last_departure = Map<ReadingId, Int>()
-  for at, departure in @network.departures {
+  for at, departure in @network.nodes.departures {
     for id in departure.aboard { last_departure[id] = at }
     @left_with.push([])
   }
 
-  for id in @network.stored {
-    if @network.ledger.has(id) { continue }
+  for id in @network.nodes.stored {
+    if @network.nodes.ledger.has(id) { continue }
     if queued.has(id) {
       @still_queued.push(id)
     } else {

@@ -24,8 +24,8 @@ test "a reading that leaves isn't lost if a gateway already has it" {
     ),
     1,
   )
-  stored = outcome.network.stored
-  expect outcome.network.departures[0].aboard == stored and stored.size == 3
+  stored = outcome.network.nodes.stored
+  expect outcome.network.nodes.departures[0].aboard == stored and stored.size == 3
   expect outcome.left_with == [stored[1..]] and outcome.still_queued.is_empty()
 }
 
@@ -40,14 +40,14 @@ const unacknowledged_handoff = """
 
 test "a reading that leaves isn't lost while a copy is queued in the yard" {
   outcome = play(parse(unacknowledged_handoff), 1)
-  from_a = outcome.network.stored.filter(id => id.origin == 0)
+  from_a = outcome.network.nodes.stored.filter(id => id.origin == 0)
   expect outcome.still_queued.filter(id => id.origin == 0) == from_a[..1]
   expect outcome.left_with == [from_a[1..]]
 }
 
 test "a reading whose copies leave on two containers is put down to the later one" {
   outcome = play(parse("{unacknowledged_handoff}\nat 4m depart B in 0s"), 1)
-  from_a = outcome.network.stored.filter(id => id.origin == 0)
+  from_a = outcome.network.nodes.stored.filter(id => id.origin == 0)
   expect outcome.left_with.map(ids => ids.filter(id => id.origin == 0))
     == [from_a[1..], from_a[..1]]
 }
@@ -80,9 +80,9 @@ fn random_scenario(seed: Int) -> Text {
 
 test "in any yard, each reading ends up in exactly one place" (seed: Int) {
   outcome = play(parse(random_scenario(seed)), seed)
-  delivered = outcome.network.ledger.deliveries.map(delivery => delivery.reading.id)
+  delivered = outcome.network.nodes.ledger.deliveries.map(delivery => delivery.reading.id)
   accounted = delivered + outcome.still_queued + outcome.left_with.flat_map(ids => ids)
-  expect accounted.size == outcome.network.stored.size
-  expect Set.of(accounted) == Set.of(outcome.network.stored)
+  expect accounted.size == outcome.network.nodes.stored.size
+  expect Set.of(accounted) == Set.of(outcome.network.nodes.stored)
   expect Set.of(accounted).size == accounted.size
 }

@@ -22,7 +22,7 @@ pub fn summary(outcome: Outcome) -> Text {
 // The gateways' combined output, as CSV. A name can't hold anything that would need quotes.
 pub fn readings(outcome: Outcome) -> Text {
   var csv = "container,taken_s,celsius,gateway,delivered_s\n"
-  for delivery in outcome.network.ledger.deliveries {
+  for delivery in outcome.network.nodes.ledger.deliveries {
     id = delivery.reading.id
     celsius = (F64(delivery.reading.tenths_celsius) / 10.0).to_fixed(1)
     gateway = name(outcome, delivery.gateway)
@@ -38,8 +38,8 @@ fn fates(outcome: Outcome) -> Text {
     "Readings",
     [:left, :right],
     [
-      ["taken", "{outcome.network.stored.size + skipped}"],
-      ["delivered", "{outcome.network.ledger.deliveries.size}"],
+      ["taken", "{outcome.network.nodes.stored.size + skipped}"],
+      ["delivered", "{outcome.network.nodes.ledger.deliveries.size}"],
       ["still queued", "{outcome.still_queued.size}"],
       ["left undelivered", "{outcome.left_with.sum(ids => ids.size)}"],
       ["no room in own radio", "{skipped}"],
@@ -48,7 +48,7 @@ fn fates(outcome: Outcome) -> Text {
 }
 
 fn delays(outcome: Outcome) -> Text {
-  all = outcome.network.ledger.deliveries.map(delivery => delivery.delay())
+  all = outcome.network.nodes.ledger.deliveries.map(delivery => delivery.delay())
   waits = outcome.still_queued.map(id => outcome.network.now - id.taken_at)
   section(
     "Delays",
@@ -71,7 +71,7 @@ fn traffic(outcome: Outcome) -> Text {
       ["transfers sent", "{network.transfers_sent}"],
       ["refused by full radios", "{network.congestion.sum(radio => radio.refusals)}"],
       ["acknowledgments lost", "{network.acks_lost}"],
-      ["copies dropped at gateways", "{network.ledger.copies_dropped}"],
+      ["copies dropped at gateways", "{network.nodes.ledger.copies_dropped}"],
     ],
   )
 }
@@ -124,7 +124,7 @@ fn congestion(outcome: Outcome) -> Text {
 
 fn departures(outcome: Outcome) -> Text {
   var rows: List<List<Text>> = [["container", "left at", "held", "handed off", "undelivered"]]
-  for at, departure in outcome.network.departures {
+  for at, departure in outcome.network.nodes.departures {
     rows.push([
       name(outcome, departure.container),
       time(departure.at),
@@ -139,7 +139,7 @@ fn departures(outcome: Outcome) -> Text {
 
 fn left_undelivered(outcome: Outcome) -> Text {
   var rows: List<List<Text>> = [["aboard", "reading of", "taken at"]]
-  for at, departure in outcome.network.departures {
+  for at, departure in outcome.network.nodes.departures {
     for id in outcome.left_with[at] {
       rows.push([name(outcome, departure.container), name(outcome, id.origin), time(id.taken_at)])
     }

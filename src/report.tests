@@ -69,7 +69,7 @@ test "the CSV has each delivery's container, times, temperature and gateway" (se
   yard = "gateway H 9,0 tier 1\nreefers 8,0 B\nreefers 7,0 C"
   outcome = play(parse("run 20s\n{beside_gateway}{yard}"), seed)
   names = ["G", "A", "H", "B", "C"]
-  expected = outcome.network.ledger.deliveries.map(each => {
+  expected = outcome.network.nodes.ledger.deliveries.map(each => {
     (id, below_zero) = (each.reading.id, -each.reading.tenths_celsius)
     celsius = "-{below_zero / 10}.{below_zero % 10}"
     gateway = if names[id.origin] == "A" { "G" } else { "H" }
