@@ -189,6 +189,10 @@ fn Network.send_transfers(edit self) {
 
 // Takes a transfer to its addressee and brings back the acknowledgment, unless either is lost.
 fn Network.carry(edit self, transfer: Transfer) {
+  proved require @nodes.offered.has(transfer)
+
+  claim @nodes.offered == old @nodes.offered
+
   if not @reaches(transfer.from, transfer.to, is_ack: false) { return }
   if @is_full(transfer.to) { @congestion[transfer.to].refusals += 1 }
   ack = @nodes.deliver_transfer(transfer, @now) else return

@@ -1,6 +1,10 @@
 // All the radios and gateways, and every place that a reading can be. The caller decides when each
-// node acts, and which frames arrive.
-import ./frames { Ack, Beacon, NodeId, Reading, ReadingId, Seconds, Transfer }
+// node acts, and which frames arrive. It may lose, repeat, delay or reorder any of them, but has to
+// prove that it doesn't make up a transfer or an acknowledgment.
+//
+// No reading vanishes, because its newest copy hasn't been acknowledged, and so can't be let go of.
+// A radio acknowledges a copy only once it has made a newer one, and a gateway once it's listed.
+import ./frames { Ack, Beacon, NodeId, Reading, ReadingId, Seconds, Ticket, Transfer }
 import ./gateway { Gateway }
 import ./ledger { Ledger }
 import ./radio { Radio, Tuning }
@@ -10,12 +14,69 @@ pub type Device = radio(Radio) | gateway(Gateway) | absent | departed
 
 pub data Departure { container: NodeId, at: Seconds, held_at_notice: Size, aboard: List<ReadingId> }
 
+// Names one copy of a reading.
+pub data CopyId { holder: NodeId, ticket: Ticket }
+
 pub type Nodes {
   pub readonly devices: List<Device>,  // A NodeId is a position in this list.
   pub readonly ledger: Ledger = Ledger.new(),
   pub readonly stored: List<ReadingId> = [],  // Each reading that got into its own radio's queue.
   pub readonly departures: List<Departure> = [],
   held_at_notice: Map<NodeId, Size> = Map(),
+  // All the transfers and acknowledgments that were ever sent, whether or not they arrived.
+  pub readonly offered: ProofOnly<List<Transfer>> = proof_only([]),
+  pub readonly acknowledged: ProofOnly<List<CopyId>> = proof_only([]),
+}
+  // No reading vanishes.
+  claim every id in @stored {
+    @ledger.has(id) or has_left(id, @departures) or is_kept(id, @devices, @acknowledged)
+  }
+  claim every id, device in @devices {
+    if device is :radio(radio) { radio.id == id }
+  }
+  claim every transfer in @offered { is_faithful(transfer, @devices) }
+  claim every acked in @acknowledged { is_issued(acked.holder, acked.ticket, @devices) }
+  // So a transfer that's taken for a retry has been acknowledged before.
+  claim every device in @devices {
+    if device is :radio(radio) {
+      every holder, ticket in radio.receipts { @acknowledged.has(CopyId { holder, ticket }) }
+    }
+  }
+  // The first claim can't be met by forgetting a reading, or by making up a departure.
+  claim every method except [store] { @stored == old @stored }
+  claim every method except [depart] { @departures == old @departures }
+
+pub spec fn has_left(id: ReadingId, departures: [Departure]) -> Bool {
+  any departure in departures { departure.aboard.has(id) }
+}
+
+// Says that a radio has a copy of this reading that nobody has acknowledged.
+spec fn is_kept(id: ReadingId, devices: [Device], acknowledged: [CopyId]) -> Bool {
+  any device in devices {
+    device is :radio(radio) and any queued in radio.queue {
+      queued.reading.id == id
+        and not acknowledged.has(CopyId { holder: radio.id, ticket: queued.ticket })
+    }
+  }
+}
+
+// Says that `holder` will never give this ticket to a new copy.
+spec fn is_issued(holder: NodeId, ticket: Ticket, devices: [Device]) -> Bool {
+  holder < devices.size and match devices[holder] {
+    :radio(radio) => ticket < radio.next_ticket
+    :departed => true
+    :gateway(_) | :absent => false
+  }
+}
+
+// Says that a transfer carries the reading that its ticket names.
+spec fn is_faithful(transfer: Transfer, devices: [Device]) -> Bool {
+  is_issued(transfer.from, transfer.ticket, devices)
+    and if devices[transfer.from] is :radio(sender) {
+      every queued in sender.queue {
+        queued.ticket != transfer.ticket or queued.reading == transfer.reading
+      }
+    }
 }
 
 pub fn Nodes.new(count: Size) -> Nodes { Nodes { devices: List.filled(count, Device.absent) } }
@@ -34,7 +95,21 @@ pub fn Nodes.add_gateway(edit self, id: NodeId) {
 
 pub fn Nodes.is_present(self, id: NodeId) -> Bool { @devices[id] is :radio(_) | :gateway(_) }
 
+spec fn Device.is_accepting(self) -> Bool {
+  match self {
+    :radio(radio) => radio.queue.size < radio.tuning.capacity and not radio.is_leaving
+    :gateway(_) => true
+    :absent | :departed => false
+  }
+}
+
+pub spec fn Device.holds(self, id: ReadingId) -> Bool {
+  self is :radio(radio) and any queued in radio.queue { queued.reading.id == id }
+}
+
 fn Device.carried(self) -> List<ReadingId> {
+  claim every id: ReadingId { result.has(id) == @holds(id) }
+
   if self is :radio(radio) { radio.queue.map(queued => queued.reading.id) } else { [] }
 }
 
@@ -43,6 +118,9 @@ pub fn Nodes.queued(self) -> List<ReadingId> { @devices.flat_map(device => devic
 
 // Gives a new reading to its own container's radio. Returns false if it's refused.
 pub fn Nodes.store(edit self, reading: Reading) -> Bool {
+  claim result == (old @devices)[reading.id.origin].is_accepting()
+  claim @stored == if result { old @stored + [reading.id] } else { old @stored }
+
   :radio(radio) = edit @devices[reading.id.origin] else panic("a sensor has a radio")
   if not radio.store(reading) { return false }
   @stored.push(reading.id)
@@ -62,19 +140,38 @@ pub fn Nodes.deliver_beacon(edit self, beacon: Beacon, to: NodeId, now: Seconds)
 }
 
 pub fn Nodes.offer(edit self, id: NodeId, now: Seconds) -> Transfer? {
+  claim if result is some(transfer) { @offered.has(transfer) }
+  claim every transfer in old @offered { @offered.has(transfer) }
+
   :radio(radio) = edit @devices[id] else return none
-  radio.offer(now)
+  transfer = try radio.offer(now)
+  @offered = proof_only(@offered + [transfer])
+  transfer
 }
 
 pub fn Nodes.deliver_transfer(edit self, transfer: Transfer, now: Seconds) -> Ack? {
-  match edit @devices[transfer.to] {
-    :radio(radio) => radio.receive(transfer)
-    :gateway(gateway) => gateway.receive(transfer, now, edit @ledger)
-    :absent | :departed => none
+  proved require @offered.has(transfer)
+
+  claim (result is not none) == (old @devices)[transfer.to].is_accepting()
+  claim if result is some(ack) {
+    @acknowledged.has(CopyId { holder: ack.to, ticket: ack.ticket })
   }
+
+  claim @offered == old @offered
+
+  ack = match edit @devices[transfer.to] {
+    :radio(radio) => try radio.receive(transfer)
+    :gateway(gateway) => gateway.receive(transfer, now, edit @ledger)
+    :absent | :departed => return none
+  }
+
+  @acknowledged = proof_only(@acknowledged + [CopyId { holder: ack.to, ticket: ack.ticket }])
+  ack
 }
 
 pub fn Nodes.deliver_ack(edit self, ack: Ack, now: Seconds) {
+  proved require @acknowledged.has(CopyId { holder: ack.to, ticket: ack.ticket })
+
   if edit @devices[ack.to] is :radio(sender) { sender.hear_ack(ack, now) }
 }
 
@@ -85,6 +182,15 @@ pub fn Nodes.give_notice(edit self, id: NodeId) {
 }
 
 pub fn Nodes.depart(edit self, id: NodeId, now: Seconds) {
+  claim if (old @devices)[id] is :radio(_) {
+    @departures.last() is some(last)
+      and @departures == old @departures + [last]
+      and (last.container, last.at, last.aboard) == (id, now, (old @devices)[id].carried())
+      and @devices[id] is :departed
+  } else {
+    @departures == old @departures
+  }
+
   if @devices[id] is not :radio(_) { return }
   aboard = @devices[id].carried()
   held_at_notice = @held_at_notice.get(id) else panic("a container has notice before it leaves")

@@ -1,0 +1,45 @@
+const reading = Reading { id: ReadingId { origin: 0, taken_at: 0 }, tenths_celsius: -180 }
+
+// Returns two radios that will pass a reading to and fro. The first one holds it.
+fn two_radios() -> Nodes {
+  var nodes = Nodes.new(2)
+  for id in 0..2 { nodes.add_radio(id, Tuning { capacity: 4, hop_penalty: 0 }) }
+  expect nodes.store(reading)
+  nodes
+}
+
+fn Nodes.must_offer(edit self, from: NodeId, to: NodeId) -> Transfer {
+  @deliver_beacon(@beacon(to, 0) else panic("a beacon is due"), from, 0)
+  @offer(from, 0) else panic("a transfer is due")
+}
+
+fn Nodes.complete(edit self, transfer: Transfer) {
+  @deliver_ack(@deliver_transfer(transfer, 0) else panic("there's room"), 0)
+}
+
+test "a reading that has come back survives a repeat of the transfer that took it away" {
+  var nodes = two_radios()
+  outward = nodes.must_offer(0, 1)
+  nodes.complete(outward)
+  nodes.complete(nodes.must_offer(1, 0))
+  nodes.complete(outward)
+  expect nodes.devices.map(device => device.carried()) == [[reading.id], []]
+}
+
+test "a transfer to a container that has just left isn't acknowledged" {
+  var nodes = two_radios()
+  transfer = nodes.must_offer(0, 1)
+  nodes.give_notice(1)
+  nodes.depart(1, 0)
+  expect nodes.deliver_transfer(transfer, 0) is none
+  expect nodes.queued() == [reading.id]
+}
+
+test "a transfer from a container that has just left still arrives" {
+  var nodes = two_radios()
+  transfer = nodes.must_offer(0, 1)
+  nodes.give_notice(0)
+  nodes.depart(0, 0)
+  nodes.complete(transfer)
+  expect nodes.departures[0].aboard == [reading.id] and nodes.queued() == [reading.id]
+}
