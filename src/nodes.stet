@@ -23,6 +23,7 @@ pub type Nodes {
   pub readonly stored: List<ReadingId> = [],  // Each reading that got into its own radio's queue.
   pub readonly departures: List<Departure> = [],
   held_at_notice: Map<NodeId, Size> = Map(),
+  measured: ProofOnly<List<Reading>> = proof_only([]),  // `stored`, with the temperatures.
   // All the transfers and acknowledgments that were ever sent, whether or not they arrived.
   pub readonly offered: ProofOnly<List<Transfer>> = proof_only([]),
   pub readonly acknowledged: ProofOnly<List<CopyId>> = proof_only([]),
@@ -31,20 +32,30 @@ pub type Nodes {
   claim every id in @stored {
     @ledger.has(id) or has_left(id, @departures) or is_kept(id, @devices, @acknowledged)
   }
+  // No reading is made up, or changed on its way.
+  claim every delivery in @ledger.deliveries { @measured.has(delivery.reading) }
+  claim every transfer in @offered { @measured.has(transfer.reading) }
+  claim every device in @devices {
+    if device is :radio(radio) { radio.queue.all(queued => @measured.has(queued.reading)) }
+  }
+  claim @stored == @measured.map(reading => reading.id)
+  // A frame's ticket names one copy for good, however late the frame arrives.
   claim every id, device in @devices {
     if device is :radio(radio) { radio.id == id }
   }
   claim every transfer in @offered { is_faithful(transfer, @devices) }
   claim every acked in @acknowledged { is_issued(acked.holder, acked.ticket, @devices) }
-  // So a transfer that's taken for a retry has been acknowledged before.
+  // A transfer that's taken for a retry has been acknowledged before.
   claim every device in @devices {
     if device is :radio(radio) {
       every holder, ticket in radio.receipts { @acknowledged.has(CopyId { holder, ticket }) }
     }
   }
   // The first claim can't be met by forgetting a reading, or by making up a departure.
-  claim every method except [store] { @stored == old @stored }
+  claim every method except [store] { @stored == old @stored and @measured == old @measured }
   claim every method except [depart] { @departures == old @departures }
+  // Once a reading is listed, its row stays as it is.
+  claim every method { (old @ledger.deliveries).is_prefix_of(@ledger.deliveries) }
 
 pub spec fn has_left(id: ReadingId, departures: [Departure]) -> Bool {
   any departure in departures { departure.aboard.has(id) }
@@ -120,10 +131,12 @@ pub fn Nodes.queued(self) -> List<ReadingId> { @devices.flat_map(device => devic
 pub fn Nodes.store(edit self, reading: Reading) -> Bool {
   claim result == (old @devices)[reading.id.origin].is_accepting()
   claim @stored == if result { old @stored + [reading.id] } else { old @stored }
+  claim @measured == if result { old @measured + [reading] } else { old @measured }
 
   :radio(radio) = edit @devices[reading.id.origin] else panic("a sensor has a radio")
   if not radio.store(reading) { return false }
   @stored.push(reading.id)
+  @measured = proof_only(@measured + [reading])
   true
 }
 
@@ -153,6 +166,7 @@ pub fn Nodes.deliver_transfer(edit self, transfer: Transfer, now: Seconds) -> Ac
   proved require @offered.has(transfer)
 
   claim (result is not none) == (old @devices)[transfer.to].is_accepting()
+  claim if @devices[transfer.to] is :gateway(_) { @ledger.has(transfer.reading.id) }
   claim if result is some(ack) {
     @acknowledged.has(CopyId { holder: ack.to, ticket: ack.ticket })
   }
