@@ -114,7 +114,7 @@ spec fn Device.is_accepting(self) -> Bool {
   }
 }
 
-pub spec fn Device.holds(self, id: ReadingId) -> Bool {
+spec fn Device.holds(self, id: ReadingId) -> Bool {
   self is :radio(radio) and any queued in radio.queue { queued.reading.id == id }
 }
 
@@ -124,8 +124,16 @@ fn Device.carried(self) -> List<ReadingId> {
   if self is :radio(radio) { radio.queue.map(queued => queued.reading.id) } else { [] }
 }
 
+pub spec fn Nodes.is_queued(self, id: ReadingId) -> Bool {
+  any device in @devices { device.holds(id) }
+}
+
 // Returns the readings in all the radios that are in the yard, including any copies.
-pub fn Nodes.queued(self) -> List<ReadingId> { @devices.flat_map(device => device.carried()) }
+pub fn Nodes.queued(self) -> List<ReadingId> {
+  claim every id: ReadingId { result.has(id) == @is_queued(id) }
+
+  @devices.flat_map(device => device.carried())
+}
 
 // Gives a new reading to its own container's radio. Returns false if it's refused.
 pub fn Nodes.store(edit self, reading: Reading) -> Bool {
