@@ -1,3 +1,4 @@
+import ./geometry { is_in_sight }
 import ./scenario { parse }
 
 fn played(text: Str, seed: Int = 1) -> Network {
@@ -104,6 +105,73 @@ test "the kept links are the yard's, after any moves and departures" (seed: Int)
     network.run_until(time)
     expect network.links == List.filled_by(13, id => network.find_links(id))
   }
+}
+
+data Placed { id: NodeId, x: Int, y: Int }
+
+// Given the containers in the order in which they were last set down, returns each one's cell.
+fn cells_of(placed: [Placed]) -> Map<NodeId, [Int; 3]> {
+  var cells = Map<NodeId, [Int; 3]>()
+  for at, each in placed {
+    below = placed[..at].count(other => (other.x, other.y) == (each.x, each.y))
+    cells[each.id] = [each.x, each.y, below + 1]
+  }
+
+  cells
+}
+
+// Writes a yard in which containers move or leave every second, and says where they are in each.
+// Node 0 is a gateway in the cell [0, 0, 2], and every fourth container is a plain box.
+fn shifting_yard(seed: Int) -> (Text, List<List<Placed>>) {
+  var rng = random.new(seed), text = "interval 1s\ngateway G 0,0 tier 2\n"
+  var placed = List<Placed>()
+  for id in 1..=12 {
+    (x, y) = (rng.below(5), rng.between(1, 5))
+    text += "{if id % 4 == 0 { "boxes" } else { "reefers" }} {x},{y} C{id}\n"
+    placed.push(Placed { id, x, y })
+  }
+
+  var history: List<List<Placed>> = [placed]
+  for time in 1..10 {
+    id = placed.remove(rng.below(placed.size)).id
+    if rng.chance(0.2) {
+      text += "at {time}s depart C{id} in 0s\n"
+    } else {
+      (x, y) = (rng.below(5), rng.between(1, 5))
+      text += "at {time}s move C{id} to {x},{y}\n"
+      placed.push(Placed { id, x, y })
+    }
+
+    history.push(placed)
+  }
+
+  (text, history)
+}
+
+test "as the stacks shift, nodes are linked and heard only where no steel is between" (seed: Int) {
+  (text, history) = shifting_yard(seed)
+  var network = Network.new(parse(text), seed)
+  for now, placed in history {
+    network.run_until(now + 1)
+    var cells = cells_of(placed)
+    boxes = cells.values()
+    cells.retain((id, _) => id % 4 != 0)
+    cells[0] = [0, 0, 2]
+    for id, cell in cells {
+      in_sight = cells.keys().filter(other => is_in_sight(cell, cells[other], boxes)).sorted()
+      expect network.links[id].map(link => link.to).sorted() == in_sight
+      :radio(radio) = network.nodes.devices[id] else continue
+      expect radio.neighbors.known.all(
+        each => each.heard_at < now or in_sight.has(each.advert.from)
+      )
+    }
+  }
+}
+
+test "a transfer to a remembered gateway stops at a wall from the second that it goes up" {
+  yard = "run 20s\ninterval 1s\ngateway G 0,0 tier 1\nreefers 1,0 A\n"
+  network = played("{yard}at 10s move A to 2,0\nat 10s boxes 1,0 Wall")
+  expect (network.transfers_sent, network.nodes.ledger.deliveries.size) == (20, 10)
 }
 
 const beside_gateway = "run 20m\ngateway G 0,0 tier 1\nreefers 1,0 A\n"

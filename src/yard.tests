@@ -1,4 +1,5 @@
 import random
+import ./geometry { is_in_sight }
 
 fn Yard.percent(self, from: NodeId, to: NodeId) -> Int? {
   @links_from(from).first_where(link => link.to == to).map(link => link.percent)
@@ -45,26 +46,6 @@ test "the far corner of the grid is like any other place" {
   expect yard.within_range_of(Spot { x: edge, y: edge }).sorted() == [0, 1]
 }
 
-// Says whether the line from `a` to `b` goes through the inside of `box`, by clipping it to each
-// pair of faces. It counts in 24ths of the line, which is exact for lengths up to 4.
-fn pierces(a: [Int; 3], b: [Int; 3], box: [Int; 3]) -> Bool {
-  var enters = 0, exits = 24
-  for axis in 0..3 {
-    length = b[axis] - a[axis]
-    gap = box[axis] - a[axis]
-    if length == 0 {
-      if gap != 0 { return false }
-    } else {
-      near = (24 * gap - 12) / length
-      far = (24 * gap + 12) / length
-      enters = max(enters, min(near, far))
-      exits = min(exits, max(near, far))
-    }
-  }
-
-  enters < exits
-}
-
 test "two containers have a link just when they're in range with no steel between" (seed: Int) {
   var rng = random.new(seed), yard = Yard.new(), boxes = List<[Int; 3]>()
   for id in 0..rng.between(2, 30) {
@@ -76,9 +57,7 @@ test "two containers have a link just when they're in range with no steel betwee
   for from, a in boxes {
     var expected = List<NodeId>()
     for to, b in boxes {
-      squared = (a[0] - b[0]).pow(2) + (a[1] - b[1]).pow(2) + (a[2] - b[2]).pow(2)
-      if to == from or squared > 16 { continue }
-      if not boxes.any(box => box != a and box != b and pierces(a, b, box)) { expected.push(to) }
+      if is_in_sight(a, b, boxes) { expected.push(to) }
     }
 
     expect yard.links_from(from).map(link => link.to).sorted() == expected
