@@ -45,7 +45,8 @@ spec fn Outcome.has_true_fates(self) -> Bool {
     and every at, ids in @left_with { ids.all(id => is_lost_with(id, at, @network.nodes)) }
 }
 
-pub fn play(take scenario: Scenario, seed: Int) -> Outcome {
+// With no clock or outside randomness, a scenario and a seed always give the same outcome.
+pub fn play(take scenario: Scenario, seed: Int) -> Outcome uses nothing {
   claim every id in result.network.nodes.stored { result.accounts_for(id) }
   claim result.has_true_fates()
 

@@ -6,7 +6,7 @@ import ./outcome { Outcome, percentile }
 
 const congested_rows = 5
 
-pub fn summary(outcome: Outcome) -> Text {
+pub fn summary(outcome: Outcome) -> Text uses nothing {
   sections = [
     fates(outcome),
     delays(outcome),
@@ -20,7 +20,7 @@ pub fn summary(outcome: Outcome) -> Text {
 }
 
 // The gateways' combined output, as CSV. A name can't hold anything that would need quotes.
-pub fn readings(outcome: Outcome) -> Text {
+pub fn readings(outcome: Outcome) -> Text uses nothing {
   var csv = "container,taken_s,celsius,gateway,delivered_s\n"
   for delivery in outcome.network.nodes.ledger.deliveries {
     id = delivery.reading.id

@@ -38,7 +38,7 @@ pub data Mistake { line_number: Int, message: Text }
 
 data BadLine { message: Text }
 
-pub fn parse(text: Str) -> Scenario {
+pub fn parse(text: Str) -> Scenario uses nothing {
   var parser = Parser {}
   for index, line in text.lines() {
     (content, _) = line.cut('#')
