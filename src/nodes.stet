@@ -1,10 +1,10 @@
 // All the radios and gateways, and every place that a reading can be. The caller decides when each
 // node acts, and which frames arrive. It may lose, repeat, delay or reorder any of them, but has to
-// prove that it doesn't make up a transfer or an acknowledgment.
+// prove that it doesn't make up a transfer, an acknowledgment or an advert.
 //
 // No reading vanishes, because its newest copy hasn't been acknowledged, and so can't be let go of.
 // A radio acknowledges a copy only once it has made a newer one, and a gateway once it's listed.
-import ./frames { Ack, Beacon, NodeId, Reading, ReadingId, Seconds, Ticket, Transfer }
+import ./frames { Ack, Advert, Beacon, NodeId, Reading, ReadingId, Seconds, Ticket, Transfer }
 import ./gateway { Gateway }
 import ./ledger { Ledger }
 import ./radio { Radio, Tuning }
@@ -24,7 +24,8 @@ pub type Nodes {
   pub readonly departures: List<Departure> = [],
   held_at_notice: Map<NodeId, Size> = Map(),
   measured: ProofOnly<List<Reading>> = proof_only([]),  // `stored`, with the temperatures.
-  // All the transfers and acknowledgments that were ever sent, whether or not they arrived.
+  // All that the nodes have ever said, whether or not it arrived.
+  pub readonly advertised: ProofOnly<List<Advert>> = proof_only([]),
   pub readonly offered: ProofOnly<List<Transfer>> = proof_only([]),
   pub readonly acknowledged: ProofOnly<List<CopyId>> = proof_only([]),
 }
@@ -39,10 +40,24 @@ pub type Nodes {
     if device is :radio(radio) { radio.queue.all(queued => @measured.has(queued.reading)) }
   }
   claim @stored == @measured.map(reading => reading.id)
-  // A frame's ticket names one copy for good, however late the frame arrives.
-  claim every id, device in @devices {
-    if device is :radio(radio) { radio.id == id }
+  // What a radio has on record for a neighbor was advertised by it, and was true of it then.
+  claim every device in @devices {
+    if device is :radio(radio) {
+      radio.neighbors.known.all(each => @advertised.has(each.advert))
+    }
   }
+  claim every method {
+    every advert in @advertised { (old @advertised).has(advert) or is_true(advert, @devices) }
+  }
+  // Each node signs its frames with its own id.
+  claim every id, device in @devices {
+    match device {
+      :radio(radio) => radio.id == id
+      :gateway(gateway) => gateway.id == id
+      :absent | :departed => true
+    }
+  }
+  // A frame's ticket names one copy for good, however late the frame arrives.
   claim every transfer in @offered { is_faithful(transfer, @devices) }
   claim every acked in @acknowledged { is_issued(acked.holder, acked.ticket, @devices) }
   // A transfer that's taken for a retry has been acknowledged before.
@@ -88,6 +103,14 @@ spec fn is_faithful(transfer: Transfer, devices: [Device]) -> Bool {
         queued.ticket != transfer.ticket or queued.reading == transfer.reading
       }
     }
+}
+
+spec fn is_true(advert: Advert, devices: [Device]) -> Bool {
+  advert.from < devices.size and match devices[advert.from] {
+    :radio(radio) => radio.is_described_by(advert)
+    :gateway(_) => advert.role is :gateway and advert.backlog == 0
+    :absent | :departed => false
+  }
 }
 
 pub fn Nodes.new(count: Size) -> Nodes { Nodes { devices: List.filled(count, Device.absent) } }
@@ -149,14 +172,23 @@ pub fn Nodes.store(edit self, reading: Reading) -> Bool {
 }
 
 pub fn Nodes.beacon(edit self, id: NodeId, now: Seconds) -> Beacon? {
-  match edit @devices[id] {
-    :radio(radio) => radio.beacon(now)
+  claim if result is some(sent) { @advertised.has(sent.advert) }
+
+  beacon = match edit @devices[id] {
+    :radio(radio) => try radio.beacon(now)
     :gateway(gateway) => gateway.beacon()
-    :absent | :departed => none
+    :absent | :departed => return none
   }
+
+  @advertised = proof_only(@advertised + [beacon.advert])
+  beacon
 }
 
 pub fn Nodes.deliver_beacon(edit self, beacon: Beacon, to: NodeId, now: Seconds) {
+  proved require @advertised.has(beacon.advert)
+
+  claim @advertised == old @advertised
+
   if edit @devices[to] is :radio(listener) { listener.hear(beacon, now) }
 }
 
@@ -176,7 +208,7 @@ pub fn Nodes.deliver_transfer(edit self, transfer: Transfer, now: Seconds) -> Ac
   claim (result is not none) == (old @devices)[transfer.to].is_accepting()
   claim if @devices[transfer.to] is :gateway(_) { @ledger.has(transfer.reading.id) }
   claim if result is some(ack) {
-    @acknowledged.has(CopyId { holder: ack.to, ticket: ack.ticket })
+    @acknowledged.has(CopyId { holder: ack.to, ticket: ack.ticket }) and @advertised.has(ack.advert)
   }
 
   claim @offered == old @offered
@@ -188,11 +220,13 @@ pub fn Nodes.deliver_transfer(edit self, transfer: Transfer, now: Seconds) -> Ac
   }
 
   @acknowledged = proof_only(@acknowledged + [CopyId { holder: ack.to, ticket: ack.ticket }])
+  @advertised = proof_only(@advertised + [ack.advert])
   ack
 }
 
 pub fn Nodes.deliver_ack(edit self, ack: Ack, now: Seconds) {
   proved require @acknowledged.has(CopyId { holder: ack.to, ticket: ack.ticket })
+  proved require @advertised.has(ack.advert)
 
   if edit @devices[ack.to] is :radio(sender) { sender.hear_ack(ack, now) }
 }

@@ -61,7 +61,7 @@ pub fn Radio.backlog(self) -> u32 { u32(@queue.size) }
 
 pub fn Radio.is_full(self) -> Bool { @queue.size >= @tuning.capacity }
 
-spec fn Radio.is_described_by(self, advert: Advert) -> Bool {
+pub spec fn Radio.is_described_by(self, advert: Advert) -> Bool {
   advert.from == @id and advert.backlog == @queue.size and match advert.role {
     :relay => not @is_leaving
     :leaving => @is_leaving
