@@ -200,3 +200,54 @@ test "lost acknowledgments make copies, and each reading is still listed once" {
   expect network.nodes.ledger.deliveries.map(each => each.reading.id) == network.nodes.stored
   expect network.acks_lost > 10 and network.nodes.ledger.copies_dropped == network.acks_lost
 }
+
+test "a radio that's down sends nothing, even to a gateway that it still remembers" {
+  network = played("interval 1s\n{beside_gateway}at 5s outage G for 2s\nat 7s outage A for 5s")
+  expect network.nodes.ledger.deliveries[4..6].map(each => each.at) == [4, 12]
+}
+
+test "noise of 0% loses nothing" {
+  network = played("interval 1s\n{beside_gateway}noise 0% for 20m")
+  expect (network.transfers_sent, network.nodes.ledger.deliveries.size) == (1200, 1200)
+}
+
+test "temperatures range from -19 to -17 degrees" {
+  network = played("interval 1s\n{beside_gateway}")
+  tenths = network.nodes.ledger.deliveries.map(each => each.reading.tenths_celsius)
+  expect tenths.min() == -190 and tenths.max() == -170
+}
+
+test "a gateway that's raised later drains a queue at once, and the peak is remembered" {
+  network = played("run 10m\nreefers 1,0 A\nat 5m gateway G 0,0 tier 1")
+  expect network.nodes.ledger.deliveries[..5].map(each => each.at) == [300, 301, 302, 303, 304]
+  expect network.nodes.queued().is_empty() and network.congestion[0].peak == 5
+}
+
+test "a departing radio's refusal isn't counted as congestion" {
+  // A is off when B says that it's leaving, and so sends to it at 7s as well as at 5s.
+  network = played("""
+    run 8s
+    interval 1s
+    reefers 0,0 A B
+    outage B for 5s
+    at 6s outage A for 1s
+    at 6s depart B in 9s
+    """)
+  expect network.transfers_sent == 4 and network.congestion[1].refusals == 0
+}
+
+test "either of two senders can win the last free place" {
+  text = """
+    run 3s
+    interval 1s
+    capacity 2
+    reefers 0,0 A B C
+    outage B for 1s
+    at 1s depart A in 1s
+    at 1s depart C in 1s
+    """
+  left_aboard = List
+    .filled_by(20, seed => played(text, seed).nodes.departures)
+    .map(both => (both[0].aboard.size, both[1].aboard.size))
+  expect Set.of(left_aboard).keys().sorted() == [(0, 1), (1, 0)]
+}

@@ -17,6 +17,12 @@ test "the periods cover the run, even when it doesn't divide evenly" {
   expect outcome.periods.map(period => period.queued) == [3, 6, 9, 12, 15, 16, 16, 16, 16]
 }
 
+test "the timeline counts a copy, and the readings that are still queued don't" {
+  text = "run 4s\ninterval 1s\nreefers 0,0 A\nlose-acks 100% for 4s\nat 3s reefers 1,0 B"
+  outcome = play(parse(text), 1)
+  expect outcome.periods[3].queued == 6 and outcome.still_queued.size == 5
+}
+
 test "a reading that leaves isn't lost if a gateway already has it" {
   outcome = play(
     parse(

@@ -56,6 +56,7 @@ test mistake_in {
   "move A to 0,0"                            => "3: a gateway stands at 0,0"
   "move G to 2,0"                            => "3: G isn't a container"
   "move B to 2,0"                            => "3: nothing named B has arrived"
+  "boxes 2,0 a_B-9"                          => "none"
   "boxes 2,0 A"                              => "3: the name A has been used"
   "boxes 2,0 W\noutage W for 1m"             => "4: W has no radio"
   "noise 101% for 1m"                        => "3: expected a share from 0% to 100%, not 101%"
