@@ -58,27 +58,56 @@ makes at most one transfer a second. Frames don't collide.
 ## The code
 
 The nodes' rules are in src/radio.stet, neighbors.stet, gateway.stet and ledger.stet, and know
-nothing of the simulation. src/yard.stet and network.stet are the world that they run in.
+nothing of the simulation. src/nodes.stet holds all the nodes, and the claims that span them.
+src/yard.stet and network.stet are the world that they run in.
 
 ## What's checked
 
-Proved, for every state of a node and every frame that's addressed to it:
-- A radio that isn't departing sends only when its backlog, less the one that it has on record for
-  the neighbor, exceeds the link's penalty. If any staying neighbor qualifies it does send, to one
-  with the greatest weighted drop. Keeping those records, and the size of the penalty, are only
-  tested.
+The proofs cover calls that return. They don't rule out a panic, or show that a reading ever reaches
+a gateway.
+
+**Proved for the whole network,** of any size, however frames are lost, repeated, delayed or
+reordered. The proof needs the simulation not to make up a reading, a ticket or an advert in a
+frame, and that's proved too.
+- No reading vanishes. Once it's queued, it's in the combined output, in a radio's queue, or was
+  aboard a container when that left.
+- The combined output lists each reading that reached a gateway, and lists it once, with the gateway
+  and the time of its first arrival. Every reading there is one that its own radio queued, with the
+  same temperature.
+- At the end of a run, each reading that was queued and not delivered is put down as still queued if
+  a copy is in the yard, and otherwise to the last container that left with one. That each is
+  counted just once is only tested.
+- The backlog and the role that a radio has on record for a neighbor were advertised by that
+  neighbor, and were true then. They may be out of date.
+
+**Proved for each radio,** in every state. That the simulation gives each radio its turn, and passes
+on the frames that it should, is only tested.
+- A radio that isn't departing sends only when its backlog, less the one on record for the neighbor,
+  exceeds the link's penalty as NOTES.md defines it. If any staying neighbor qualifies it does send,
+  to one with the greatest weighted drop.
+- It has one record for each neighbor, which takes the advert from each new beacon, and from each
+  acknowledgment while the neighbor is known. It considers every neighbor whose record is at most 40
+  seconds old. Dating the records, estimating a link's quality and breaking ties are only tested.
+- It skips a beacon only while its last one is still true, and under 10 seconds old.
 - No queue outgrows its capacity. A full or departing radio refuses a transfer, without
-  acknowledging it or changing at all. Any other acknowledges it, and queues the reading unless it
-  takes the transfer for a retry. Recognizing a retry is only tested.
+  acknowledging it or changing at all. Any other acknowledges it, and queues the reading unless it's
+  a retry of the last transfer that it accepted from that sender.
 - Sending leaves a reading in the queue. An acknowledgment removes only the first reading, and only
-  if it names that reading's ticket.
-- A departing radio offers a reading whenever it has one and knows of a staying neighbor with room.
-- A gateway acknowledges a reading only once it's in the combined output, which never lists a
-  reading twice. Writing that output as CSV is only tested.
+  if it names that reading's ticket. No ticket is given twice.
+- A departing radio takes on nothing more. It offers a reading whenever it has one and knows of a
+  staying neighbor with room, to one whose free room, weighted by link quality, is greatest.
 
-Checked at the end of every run: each reading that was queued has been delivered, is still queued,
-or left on a container. The program panics if one has vanished.
+**Proved for the report:** a percentile is the smallest value that's at least as large as that share
+of the values, and radios are ranked by their time full and then by their peak. Which percentiles
+and radios are shown, the counters behind the figures, and writing the report and the CSV are only
+tested.
 
-Only tested: that no reading vanishes between nodes when frames are lost, repeated and reordered;
-that steel blocks links, against a separate geometric model; that readings find ways around walls;
-that a seed repeats a run; and the scenario reader, the faults and the report's figures.
+**Checked by the compiler:** reading a scenario, playing it and composing the output use no clock,
+file or outside randomness, so the same scenario and seed give the same report.
+
+**Checked at run time,** with a panic: no node's id is used twice, and a link that carries a
+transfer or an acknowledgment ends at a node that's in the yard.
+
+**Only tested:** that steel blocks links, against a separate geometric model, while stacks move and
+containers leave; that readings arrive, and find ways around walls; that a container measures at
+most once a second, so that no two readings share a name; and the scenario reader and the faults.
