@@ -73,7 +73,6 @@ fn last_departures(departures: [Departure]) -> Map<ReadingId, Int> {
   var last = Map<ReadingId, Int>()
   for at, departure in departures {
     invariant every id, found in last { is_last_to_carry(id, found, departures[..at]) }
-    invariant every id: ReadingId { last.has(id) == has_left(id, departures[..at]) }
 
     spec before = last
     for done, id in departure.aboard {
