@@ -6,7 +6,7 @@
 // A radio acknowledges a copy only once it has made a newer one, and a gateway once it's listed.
 import ./frames { Ack, Advert, Beacon, NodeId, Reading, ReadingId, Seconds, Ticket, Transfer }
 import ./gateway { Gateway }
-import ./ledger { Ledger }
+import ./ledger { Delivery, Ledger }
 import ./radio { Radio, Tuning }
 
 // A plain box's device is absent, and so is that of anything that's yet to arrive.
@@ -66,8 +66,10 @@ pub type Nodes {
       every holder, ticket in radio.receipts { @acknowledged.has(CopyId { holder, ticket }) }
     }
   }
-  // The first claim can't be met by forgetting a reading, or by making up a departure.
+  // The first claim can't be met by forgetting a reading, or by making up a delivery or a
+  // departure.
   claim every method except [store] { @stored == old @stored and @measured == old @measured }
+  claim every method except [deliver_transfer] { @ledger.deliveries == old @ledger.deliveries }
   claim every method except [depart] { @departures == old @departures }
   // Once a reading is listed, its row stays as it is.
   claim every method { (old @ledger.deliveries).is_prefix_of(@ledger.deliveries) }
@@ -207,6 +209,14 @@ pub fn Nodes.deliver_transfer(edit self, transfer: Transfer, now: Seconds) -> Ac
 
   claim (result is not none) == (old @devices)[transfer.to].is_accepting()
   claim if @devices[transfer.to] is :gateway(_) { @ledger.has(transfer.reading.id) }
+  claim if @devices[transfer.to] is :gateway(_) and not (old @ledger).has(transfer.reading.id) {
+    @ledger.deliveries
+      == old @ledger.deliveries
+        + [Delivery { reading: transfer.reading, gateway: transfer.to, at: now }]
+  } else {
+    @ledger.deliveries == old @ledger.deliveries
+  }
+
   claim if result is some(ack) {
     @acknowledged.has(CopyId { holder: ack.to, ticket: ack.ticket }) and @advertised.has(ack.advert)
   }
