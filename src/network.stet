@@ -27,6 +27,9 @@ pub type Network {
   air: random.Rng,
   events_done: Size = 0,
   yard: Yard = Yard.new(),
+  // The radios and gateways in the yard, in order of arrival. Each second visits only these, since
+  // in a long run most containers have left or are yet to come.
+  present: List<NodeId> = [],
   sensors: List<Sensor?>,   // A reefer measures from its arrival until it gets notice.
   links: List<List<Link>>,  // Kept from the yard, since few seconds have a move.
   down_until: List<Seconds>,
@@ -83,12 +86,14 @@ fn Network.apply(edit self, action: Action, edit changed: Set<Spot>) {
     :raise_mast(id, spot, tier) => {
       @yard.raise_mast(id, spot, tier)
       @nodes.add_gateway(id)
+      @present.push(id)
       changed.add(spot)
     }
     :arrive(id, spot) => {
       @yard.put(id, spot)
       if @scenario.members[id].kind is :reefer {
         @nodes.add_radio(id, @scenario.tuning)
+        @present.push(id)
         @sensors[id] = @new_sensor(id)
       }
 
@@ -109,6 +114,7 @@ fn Network.apply(edit self, action: Action, edit changed: Set<Spot>) {
       changed.add(@yard.lift(id))
       @links[id] = []
       @nodes.depart(id, @now)
+      @present.retain(each => each != id)
     }
   }
 }
@@ -121,7 +127,7 @@ fn Network.new_sensor(self, id: NodeId) -> Sensor {
 }
 
 fn Network.take_readings(edit self) {
-  for id in 0..@sensors.size {
+  for id in copy @present {
     is_down = @is_down(id)
     edit sensor = @sensors[id] else continue
     if sensor.next_reading_at != @now { continue }
@@ -164,7 +170,7 @@ fn Network.reaches(edit self, from: NodeId, to: NodeId, is_ack: Bool) -> Bool {
 }
 
 fn Network.send_beacons(edit self) {
-  for id in 0..@nodes.devices.size {
+  for id in copy @present {
     if @is_down(id) { continue }
     beacon = @nodes.beacon(id, @now) else continue
     for at in 0..@links[id].size {
@@ -177,7 +183,7 @@ fn Network.send_beacons(edit self) {
 // All the radios decide before any transfer lands, so several can go for one free place.
 fn Network.send_transfers(edit self) {
   var transfers = List<Transfer>()
-  for id in 0..@nodes.devices.size {
+  for id in @present {
     if @is_down(id) { continue }
     if @nodes.offer(id, @now) is some(transfer) { transfers.push(transfer) }
   }
@@ -205,7 +211,7 @@ fn Network.carry(edit self, transfer: Transfer) {
 }
 
 fn Network.count_full_radios(edit self) {
-  for id in 0..@congestion.size {
+  for id in @present {
     if @is_full(id) { @congestion[id].seconds_full += 1 }
   }
 }

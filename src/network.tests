@@ -88,7 +88,7 @@ test "radios that crowd a relay are refused" {
   expect network.congestion[1].refusals > 0 and network.congestion[1].peak == 4
 }
 
-test "the kept links are the yard's, after any moves and departures" (seed: Int) {
+test "the kept nodes and links are the yard's, after any moves and departures" (seed: Int) {
   var rng = random.new(seed), text = "gateway G 5,2 tier 2\n"
   for id in 0..12 {
     kind = if id % 3 == 0 { "boxes" } else { "reefers" }
@@ -103,6 +103,8 @@ test "the kept links are the yard's, after any moves and departures" (seed: Int)
   var network = Network.new(parse(text), seed)
   for time in 1..14 {
     network.run_until(time)
+    expect network.present
+      == List.filled_by(13, id => NodeId(id)).filter(id => network.nodes.is_present(id))
     expect network.links == List.filled_by(13, id => network.find_links(id))
   }
 }
