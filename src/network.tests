@@ -253,3 +253,10 @@ test "either of two senders can win the last free place" {
     .map(both => (both[0].aboard.size, both[1].aboard.size))
   expect Set.of(left_aboard).keys().sorted() == [(0, 1), (1, 0)]
 }
+
+test "a handoff goes on when a full neighbor has made room in the same second" {
+  // B holds two, fills up with A's first, and passes one to C. So it has room for A's second.
+  text = "run 3m\ncapacity 3\nreefers 0,0 A B\nat 2m reefers 0,0 C\nat 2m depart A in 5s"
+  [departure] = played(text, seed: each(1..=8)).nodes.departures else panic("one container left")
+  expect departure.held_at_notice == 2 and departure.aboard.is_empty()
+}
