@@ -24,6 +24,9 @@ pub type Radio {
   pub readonly receipts: Map<NodeId, Ticket> = Map(),
   awaited: NodeId? = none,  // Who has yet to acknowledge the last transfer.
   last_beacon: SentBeacon? = none,
+  // What a neighbor that misses no frame may be going by: the advert in the last beacon, and the
+  // one in each acknowledgment since.
+  standing_adverts: ProofOnly<List<Advert>> = proof_only([]),
 }
   claim @queue.size <= @tuning.capacity
   // The queue holds the latest tickets, in order, so no two of its readings share one.
@@ -38,6 +41,7 @@ pub type Radio {
     every queued in old @queue { @queue.has(queued) }
   }
   claim every method except [receive] { identical(@receipts, old @receipts) }
+  claim every method except [beacon, receive] { @standing_adverts == old @standing_adverts }
   claim every method { @id == old @id and @tuning == old @tuning }
   claim every method except [prepare_to_leave] { @is_leaving == old @is_leaving }
   // Once it has notice, a radio takes on nothing more.
@@ -109,6 +113,11 @@ pub fn Radio.beacon(edit self, now: Seconds) -> Beacon? {
     == if result is some(beacon) { SentBeacon { beacon, at: now } } else { old @last_beacon }
   claim @last_beacon is some(last) and @is_described_by(last.beacon.advert) and now - last.at < 10
 
+  // It leaves no neighbor with a false backlog or role, whichever frame that came in.
+  claim every advert in @standing_adverts { @is_described_by(advert) }
+  claim @standing_adverts
+    == if result is some(sent) { [sent.advert] } else { old @standing_adverts }
+
   var beacon = Beacon { advert: @advert(), number: 0 }
   if @last_beacon is some(last) {
     if last.beacon.advert == beacon.advert and now - last.at < beacon_period { return none }
@@ -116,6 +125,7 @@ pub fn Radio.beacon(edit self, now: Seconds) -> Beacon? {
   }
 
   @last_beacon = SentBeacon { beacon, at: now }
+  @standing_adverts = proof_only([beacon.advert])
   beacon
 }
 
@@ -217,6 +227,8 @@ pub fn Radio.receive(edit self, transfer: Transfer) -> Ack? {
     ack.to == transfer.from and ack.ticket == transfer.ticket and @is_described_by(ack.advert)
   }
 
+  claim if result is some(ack) { @standing_adverts == old @standing_adverts + [ack.advert] }
+
   // An accepted transfer leaves a receipt for its own ticket, and for no other sender's.
   claim if result is not none { @receipts.get(transfer.from) == transfer.ticket }
   claim every other: NodeId {
@@ -232,7 +244,9 @@ pub fn Radio.receive(edit self, transfer: Transfer) -> Ack? {
     @receipts[transfer.from] = transfer.ticket
   }
 
-  Ack { advert: @advert(), to: transfer.from, ticket: transfer.ticket }
+  advert = @advert()
+  @standing_adverts = proof_only(@standing_adverts + [advert])
+  Ack { advert, to: transfer.from, ticket: transfer.ticket }
 }
 
 // Lets go of the reading that a neighbor has acknowledged. A late or repeated acknowledgment names
