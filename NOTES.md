@@ -26,8 +26,9 @@
 ## Other rules
 - A radio sends its readings in the order that it queued them. A tie between neighbors goes to the
   one that it has known longest.
-- A radio sends a beacon when its backlog or its role changes, and at least every 10 seconds. A
-  gateway sends one every second. A neighbor that's silent for over 40 seconds is forgotten.
+- A radio sends a beacon when its backlog or its role differs from that in its last beacon, or in an
+  acknowledgment since, and at least every 10 seconds. A gateway sends one every second. A neighbor
+  that's silent for over 40 seconds is forgotten.
 - A radio goes by the backlog in the last beacon or acknowledgment that it heard from a neighbor.
 - A link's quality is estimated from missed beacons and acknowledgments, starting at 70%.
 - A departing container stops measuring when it gets notice. It hands off to the neighbor whose free

@@ -17,11 +17,11 @@ find their way around. This is part of the report:
        from  delivered  median delay  queued at end
          0s        162           47s             18
         10m        180           46s             18
-        20m        180           54s             19
+        20m        180           54s             18
         30m          0             -            195
         40m          0             -            256
-        50m        297        16m45s            117
-         1h        223         4m24s             46
+        50m        333        15m49s             75
+         1h        187         3m20s             47
 
 With no file it reads standard input. It exits with 1 for a mistake in the scenario, 2 for a bad
 option or a file that can't be read, and 3 if output was lost. A day with 1,000 containers takes
@@ -88,7 +88,8 @@ on the frames that it should, is only tested.
 - It has one record for each neighbor, which takes the advert from each new beacon, and from each
   acknowledgment while the neighbor is known. It considers every neighbor whose record is at most 40
   seconds old. Dating the records, estimating a link's quality and breaking ties are only tested.
-- It skips a beacon only while its last one is still true, and under 10 seconds old.
+- It skips a beacon only while its last one is under 10 seconds old, and the backlog and role in
+  that beacon, and in each acknowledgment since, are still true.
 - No queue outgrows its capacity. A full or departing radio refuses a transfer, without
   acknowledging it or changing at all. Any other acknowledges it, and queues the reading unless it's
   a retry of the last transfer that it accepted from that sender.

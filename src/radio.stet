@@ -11,7 +11,11 @@ pub data Tuning { capacity: u32, hop_penalty: u32 }
 
 pub data Queued { ticket: Ticket, reading: Reading }
 
-data SentBeacon { beacon: Beacon, at: Seconds }
+data SentBeacon {
+  beacon: Beacon,
+  at: Seconds,
+  is_superseded: Bool = false,  // An acknowledgment has since advertised something else.
+}
 
 pub type Radio {
   pub readonly id: NodeId,
@@ -41,7 +45,6 @@ pub type Radio {
     every queued in old @queue { @queue.has(queued) }
   }
   claim every method except [receive] { identical(@receipts, old @receipts) }
-  claim every method except [beacon, receive] { @standing_adverts == old @standing_adverts }
   claim every method { @id == old @id and @tuning == old @tuning }
   claim every method except [prepare_to_leave] { @is_leaving == old @is_leaving }
   // Once it has notice, a radio takes on nothing more.
@@ -50,6 +53,11 @@ pub type Radio {
       @is_leaving and every queued in @queue { (old @queue).has(queued) }
     }
   }
+  // Until the last beacon is superseded, the radio has advertised nothing else.
+  claim if @last_beacon is some(last) and not last.is_superseded {
+    every advert in @standing_adverts { advert == last.beacon.advert }
+  }
+  claim every method except [beacon, receive] { @standing_adverts == old @standing_adverts }
   // Only a frame from a neighbor can put a backlog or a role on record.
   claim every method except [hear, hear_ack] {
     every neighbor in @neighbors.known { (old @neighbors).has_on_record(neighbor.advert) }
@@ -120,7 +128,8 @@ pub fn Radio.beacon(edit self, now: Seconds) -> Beacon? {
 
   var beacon = Beacon { advert: @advert(), number: 0 }
   if @last_beacon is some(last) {
-    if last.beacon.advert == beacon.advert and now - last.at < beacon_period { return none }
+    has_news = last.is_superseded or last.beacon.advert != beacon.advert
+    if not has_news and now - last.at < beacon_period { return none }
     beacon.number = last.beacon.number + 1
   }
 
@@ -245,6 +254,7 @@ pub fn Radio.receive(edit self, transfer: Transfer) -> Ack? {
   }
 
   advert = @advert()
+  if edit @last_beacon is some(last) and last.beacon.advert != advert { last.is_superseded = true }
   @standing_adverts = proof_only(@standing_adverts + [advert])
   Ack { advert, to: transfer.from, ticket: transfer.ticket }
 }
