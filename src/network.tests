@@ -260,3 +260,18 @@ test "a handoff goes on when a full neighbor has made room in the same second" {
   [departure] = played(text, seed: each(1..=8)).nodes.departures else panic("one container left")
   expect departure.held_at_notice == 2 and departure.aboard.is_empty()
 }
+
+test "after a short outage, as after a long one, a handoff goes to the gateway beside it" {
+  // Of A's ten readings, G gets one in the second before A's outage, and one falls in the outage.
+  off_for = each(41, 39)
+  network = played("""
+    {beside_gateway}
+    outage G for {599 - off_for}s
+    at {600 - off_for}s outage A for {off_for}s
+    at 10m reefers 2,0 B
+    at 10m depart A in 20s
+    at 620s depart B in 0s
+    """)
+  expect network.nodes.departures[0].held_at_notice == 8
+  expect network.arrivals("A", "G", 10, 11) == 8
+}
