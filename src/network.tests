@@ -275,3 +275,20 @@ test "after a short outage, as after a long one, a handoff goes to the gateway b
   expect network.nodes.departures[0].held_at_notice == 8
   expect network.arrivals("A", "G", 10, 11) == 8
 }
+
+test "a link that loses nothing is never marked down, whenever its radios are off" (seed: Int) {
+  // With this penalty only A sends, and only to G, so every transfer is acknowledged.
+  var rng = random.new(seed), text = "interval 3s\npenalty 99\n{beside_gateway}reefers 2,0 B\n"
+  for time in 0..200 by 25 {
+    text += "at {time}s outage {if rng.chance(0.5) { "A" } else { "B" }} for {rng.below(50)}s\n"
+  }
+
+  var network = Network.new(parse(text), seed)
+  for time in 1..250 {
+    network.run_until(time)
+    for device in network.nodes.devices {
+      :radio(radio) = device else continue
+      expect radio.neighbors.known.all(each => each.quality >= 70)
+    }
+  }
+}
