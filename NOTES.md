@@ -30,7 +30,8 @@
   acknowledgment since, and at least every 10 seconds. A gateway sends one every second. A neighbor
   that's silent for over 40 seconds is forgotten.
 - A radio goes by the backlog in the last beacon or acknowledgment that it heard from a neighbor.
-- A link's quality is estimated from missed beacons and acknowledgments, starting at 70%.
+- A link's quality is estimated from missed beacons and acknowledgments, starting at 70%. A radio
+  that has been switched off counts a neighbor's missed beacons only from the next one that it hears.
 - A departing container stops measuring when it gets notice. It hands off to the neighbor whose free
   room, weighted by link quality, is greatest, and a gateway counts as an empty radio.
 - A radio that's switched off takes no readings, but keeps its queue.

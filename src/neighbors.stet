@@ -14,7 +14,13 @@ pub type Quality = Int where 1 <= it <= 100
 // One beacon says little about a link, so the estimate starts below the top.
 const first_quality = 70
 
-pub data Neighbor { advert: Advert, quality: Quality, last_beacon: Size, heard_at: Seconds }
+pub data Neighbor {
+  advert: Advert,
+  quality: Quality,
+  last_beacon: Size,
+  heard_at: Seconds,
+  was_listening: Bool = true,  // The listener has been switched on ever since `last_beacon`.
+}
 
 // Each frame moves the estimate an eighth of the way, so it follows a crane's move within seconds.
 fn after_success(quality: Quality) -> Quality {
@@ -46,8 +52,8 @@ pub fn Neighbor.drop_from(self, backlog: u32) -> Int { Int(backlog) - Int(@adver
 fn Neighbor.is_forgotten(self, now: Seconds) -> Bool { now - @heard_at > max_silence }
 
 fn Neighbor.quality_after(self, beacon: Beacon, now: Seconds) -> Quality {
-  // The listener has been switched off, so the beacons that it missed say nothing about the link.
   if @is_forgotten(now) { return first_quality }
+  if not @was_listening { return after_success(@quality) }
 
   var quality = @quality
   for _ in @last_beacon + 1..beacon.number { quality = after_loss(quality) }
@@ -174,6 +180,14 @@ pub fn Neighbors.note_no_ack(edit self, id: NodeId) {
 
   edit neighbor = @known.first_where(each => each.advert.from == id) else return
   neighbor.quality = after_loss(neighbor.quality)
+}
+
+// The beacons that a radio misses while it's switched off say nothing about its links.
+pub fn Neighbors.note_switched_off(edit self) {
+  claim @known.size == old @known.size
+    and every at, before in old @known { @known[at] == Neighbor { ..before, was_listening: false } }
+
+  for edit neighbor in @known { neighbor.was_listening = false }
 }
 
 pub fn Neighbors.forget_silent(edit self, now: Seconds) {

@@ -90,6 +90,17 @@ test "a neighbor is forgotten after more than 40 silent seconds" {
   expect neighbors.known.is_empty()
 }
 
+test "missed beacons count again from the first one after an outage, not from an acknowledgment" {
+  var neighbors = Neighbors.new()
+  neighbors.hear(beacon(0), 0)
+  neighbors.note_switched_off()
+  neighbors.note_ack(beacon(0).advert, 29)
+  neighbors.hear(beacon(30), 30)
+  expect neighbors.known.map(each => each.quality) == [78]
+  neighbors.hear(beacon(32), 32)
+  expect neighbors.known.map(each => each.quality) == [72]
+}
+
 test "a radio that was switched off doesn't blame the link for the beacons that it missed" {
   var neighbors = Neighbors.new()
   neighbors.hear(beacon(0), 0)

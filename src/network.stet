@@ -104,7 +104,10 @@ fn Network.apply(edit self, action: Action, edit changed: Set<Spot>) {
       @yard.put(id, spot)
       changed.add(spot)
     }
-    :outage(id, until) => @down_until[id] = max(@down_until[id], until)
+    :outage(id, until) => {
+      @down_until[id] = max(@down_until[id], until)
+      if @is_down(id) { @nodes.note_switched_off(id) }
+    }
     :interfere(interference) => @interference.push(interference)
     :give_notice(id) => {
       @sensors[id] = none

@@ -241,6 +241,10 @@ pub fn Nodes.deliver_ack(edit self, ack: Ack, now: Seconds) {
   if edit @devices[ack.to] is :radio(sender) { sender.hear_ack(ack, now) }
 }
 
+pub fn Nodes.note_switched_off(edit self, id: NodeId) {
+  if edit @devices[id] is :radio(radio) { radio.note_switched_off() }
+}
+
 pub fn Nodes.give_notice(edit self, id: NodeId) {
   :radio(radio) = edit @devices[id] else return
   radio.prepare_to_leave()

@@ -149,6 +149,12 @@ pub fn Radio.hear(edit self, beacon: Beacon, now: Seconds) {
   @neighbors.hear(beacon, now)
 }
 
+pub fn Radio.note_switched_off(edit self) {
+  claim @queue == old @queue
+
+  @neighbors.note_switched_off()
+}
+
 // Says that the spec's rule lets a radio with this backlog send to `chosen`, and to none better.
 spec fn is_steepest(chosen: Neighbor, known: [Neighbor], backlog: u32, hop_penalty: u32) -> Bool {
   is_downhill(chosen, backlog, hop_penalty) and every other in known {
