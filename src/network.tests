@@ -208,6 +208,16 @@ test "a radio that's down sends nothing, even to a gateway that it still remembe
   expect network.nodes.ledger.deliveries[4..6].map(each => each.at) == [4, 12]
 }
 
+test "an outage of no time changes nothing" {
+  yard = "run 20s\ngateway G 0,0 tier 1\nreefers 1,0 A\nat 5s noise 100% for 9s\n"
+  (plain, with_outage) = (played(yard), played("{yard}at 9s outage A for 0s"))
+  (:radio(expected), :radio(actual)) = (plain.nodes.devices[1], with_outage.nodes.devices[1]) else {
+    panic("A has a radio")
+  }
+
+  expect actual.neighbors.known == expected.neighbors.known
+}
+
 test "noise of 0% loses nothing" {
   network = played("interval 1s\n{beside_gateway}noise 0% for 20m")
   expect (network.transfers_sent, network.nodes.ledger.deliveries.size) == (1200, 1200)
@@ -291,4 +301,9 @@ test "a link that loses nothing is never marked down, whenever its radios are of
       expect radio.neighbors.known.all(each => each.quality >= 70)
     }
   }
+}
+
+test "a container that's empty when it gets notice takes on nothing either" {
+  network = played("run 20m\nreefers 0,0 A\nat 10m reefers 1,0 B\nat 10m depart B in 30s")
+  expect network.transfers_sent == 0 and network.nodes.departures[0].aboard.is_empty()
 }

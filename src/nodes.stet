@@ -246,6 +246,8 @@ pub fn Nodes.note_switched_off(edit self, id: NodeId) {
 }
 
 pub fn Nodes.give_notice(edit self, id: NodeId) {
+  claim if (old @devices)[id] is :radio(_) { @devices[id] is :radio(after) and after.is_leaving }
+
   :radio(radio) = edit @devices[id] else return
   radio.prepare_to_leave()
   @held_at_notice[id] = radio.queue.size
