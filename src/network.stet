@@ -34,7 +34,6 @@ pub type Network {
   links: List<List<Link>>,  // Kept from the yard, since few seconds have a move.
   down_until: List<Seconds>,
   interference: List<Interference> = [],
-  held_at_notice: Map<NodeId, Size> = Map(),
 }
 
 pub fn Network.new(take scenario: Scenario, seed: Int) -> Network {
