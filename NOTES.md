@@ -4,12 +4,27 @@
 - **Should the last few readings be flushed?** The spec forbids an ordinary transfer unless the
   backlog difference exceeds the penalty. So a radio far from a gateway always keeps a few readings,
   which move on only when newer ones arrive. The program follows the spec, and reports them as still
-  queued.
+  queued. It's about `penalty` readings for each hop past the first, so with `capacity 1` and
+  `penalty 1` no ordinary transfer ever goes to a radio.
 - **What is a link's penalty?** The spec doesn't say. Here it's the retries that a reading is
   expected to need on that link, rounded down, plus the scenario's `penalty` (1 unless it's set) if
   the neighbor isn't a gateway.
 - **Which reading gives way when a full radio measures its own temperature?** Here it's the new one,
   because the radio may hold the only copy of each of the others. The report counts these.
+- **Should radios weed out copies?** Here a radio only knows a retry of a transfer that it took, so
+  copies of copies can crowd out new readings. With `penalty 0`, no gateway and no faults, 32 radios
+  filled up with copies of just 21 readings. Heavy `lose-acks` fills the queues at the default
+  penalty too. A cure needs a new rule, such as retrying only with the same neighbor, which departs
+  from sending where the drop is greatest.
+- **Should a departing container prefer a gateway?** Here it doesn't. With a gateway 3 cells away
+  and an empty radio beside it, it gives several readings to the radio, which may leave with them.
+- **Should a radio forget its neighbors when it's moved?** Here it doesn't know of the move. So it
+  can spend most of a 30-second notice on its old neighbors, and leave with readings that a gateway
+  at the edge of its range would have taken.
+- **Should frames get through where containers meet at an edge?** Here they do, so a diagonal wall
+  leaks, and a reefer with steel on every side and on top can still reach a gateway.
+- **Should `at` be refused as a name?** Here it isn't, so `reefers 1,0 A at 5m` puts three reefers
+  in the yard at the start, with no warning.
 
 ## Rules that must always hold
 1. No reading vanishes. Once it's queued, it's delivered, still in a queue, or reported as having
@@ -45,5 +60,5 @@
 - A line that touches only a container's edge or corner isn't blocked.
 - A gateway needs a spot that no stack ever uses. A name can't be reused, even after a departure.
 - If a setting is given twice, the later line wins. Numbers, and times in seconds, are below 2^32.
-- An `at` line at or after the end of the run is refused. A container whose notice outlasts the run
-  is still in the yard.
+- An `at` line at or after the end of the run is refused. A container whose notice lasts to the end
+  of the run, or beyond, is still in the yard.

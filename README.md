@@ -38,7 +38,7 @@ time order.
 | `run TIME` | `1h` | How long to simulate |
 | `interval TIME` | `1m` | The time between a container's readings |
 | `capacity COUNT` | `16` | How many readings a radio can queue |
-| `penalty COUNT` | `1` | The penalty of a perfect link between two radios. At 0, fewer readings wait, but radios pass them back and forth |
+| `penalty COUNT` | `1` | The penalty of a perfect link between two radios. At 0, fewer readings wait, but radios pass them back and forth, and the copies that this makes can fill the queues |
 
 | Event | |
 |-|-|
@@ -78,16 +78,18 @@ frame, and that's proved too.
   a copy is in the yard, and otherwise to the last container that left with one. That each is
   counted just once is only tested.
 - The backlog and the role that a radio has on record for a neighbor were advertised by that
-  neighbor, and were true then. They may be out of date.
+  neighbor, and were true then. They may be out of date, and an acknowledgment that came late would
+  replace a newer record. The simulation never delays a frame.
 
-**Proved for each radio,** in every state. That the simulation gives each radio its turn, and passes
-on the frames that it should, is only tested.
+**Proved for each radio,** in every state. That the simulation gives each radio the scenario's
+settings, its turns and its notice, and passes on the frames that it should, is only tested.
 - A radio that isn't departing sends only when its backlog, less the one on record for the neighbor,
   exceeds the link's penalty as NOTES.md defines it. If any staying neighbor qualifies it does send,
   to one with the greatest weighted drop.
 - It has one record for each neighbor, which takes the advert from each new beacon, and from each
   acknowledgment while the neighbor is known. It considers every neighbor whose record is at most 40
-  seconds old. Dating the records, estimating a link's quality and breaking ties are only tested.
+  seconds old. Numbering the beacons so that each counts as new, dating the records, estimating a
+  link's quality and breaking ties are only tested.
 - It skips a beacon only while its last one is under 10 seconds old, and the backlog and role in
   that beacon, and in each acknowledgment since, are still true.
 - No queue outgrows its capacity. A full or departing radio refuses a transfer, without
