@@ -307,3 +307,20 @@ test "a container that's empty when it gets notice takes on nothing either" {
   network = played("run 20m\nreefers 0,0 A\nat 10m reefers 1,0 B\nat 10m depart B in 30s")
   expect network.transfers_sent == 0 and network.nodes.departures[0].aboard.is_empty()
 }
+
+test "radios that pass readings to and fro for hours still have room for them all" {
+  network = played(
+    """
+      run 6h
+      interval 1h
+      penalty 0
+      reefers 0,0 A B
+      reefers 1,0 C D
+      reefers 0,1 E F
+      reefers 1,1 G H
+      """,
+    seed: each(1..=3),
+  )
+  expect network.congestion.sum(radio => radio.skipped) == 0
+  expect Set.of(network.nodes.queued()).size == 48
+}
