@@ -74,6 +74,9 @@ fn World.run_badly(edit self, edit rng: random.Rng, seconds: Seconds) {
     }
 
     expect @surviving() == Set.of(@stored)
+    for radio in @radios {
+      expect Set.of(radio.queue.map(queued => queued.reading.id)).size == radio.queue.size
+    }
   }
 }
 
@@ -86,7 +89,7 @@ fn World.surviving(self) -> Set<Reading> {
 type Capacity = u32 where 1 <= it <= 6
 type HopPenalty = u32 where it <= 2
 
-test "no reading vanishes, changes or is listed twice, whatever happens to the frames" (
+test "no reading vanishes, changes, or is held or listed twice, whatever happens to the frames" (
   seed: Int,
   capacity: Capacity,
   hop_penalty: HopPenalty,

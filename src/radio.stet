@@ -33,6 +33,10 @@ pub type Radio {
   standing_adverts: ProofOnly<List<Advert>> = proof_only([]),
 }
   claim @queue.size <= @tuning.capacity
+  // No reading is held twice.
+  claim every later in 0..@queue.size {
+    every earlier in 0..later { @queue[earlier].reading.id != @queue[later].reading.id }
+  }
   // The queue holds the latest tickets, in order, so no two of its readings share one.
   claim every at, queued in @queue { queued.ticket == @next_ticket - @queue.size + at }
   // A ticket is never given again, so it names one reading for good.
