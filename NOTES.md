@@ -11,11 +11,6 @@
   the neighbor isn't a gateway.
 - **Which reading gives way when a full radio measures its own temperature?** Here it's the new one,
   because the radio may hold the only copy of each of the others. The report counts these.
-- **Should radios weed out copies?** Here a radio only knows a retry of a transfer that it took, so
-  copies of copies can crowd out new readings. With `penalty 0`, no gateway and no faults, 32 radios
-  filled up with copies of just 21 readings. Heavy `lose-acks` fills the queues at the default
-  penalty too. A cure needs a new rule, such as retrying only with the same neighbor, which departs
-  from sending where the drop is greatest.
 - **Should a departing container prefer a gateway?** Here it doesn't. With a gateway 3 cells away
   and an empty radio beside it, it gives several readings to the radio, which may leave with them.
 - **Should a radio forget its neighbors when it's moved?** Here it doesn't know of the move. So it
@@ -28,7 +23,8 @@
 
 ## Rules that must always hold
 1. No reading vanishes. Once it's queued, it's delivered, still in a queue, or reported as having
-   left on a container, whatever frames are lost.
+   left on a container, however frames are lost, repeated, delayed or reordered, and even when two
+   radios pass it to each other.
 2. The gateways' combined output lists each reading that reached a gateway, and lists it once.
 3. An ordinary transfer happens only when the advertised backlog difference exceeds the link's
    penalty, and it goes where the drop in backlog, weighted by link quality, is greatest.
@@ -37,10 +33,16 @@
    has room and is staying.
 6. No frame passes through a steel container.
 7. The same scenario and seed give the same report.
+8. No radio ever holds the same reading twice. Different radios may hold copies.
 
 ## Other rules
 - A radio sends its readings in the order that it queued them. A tie between neighbors goes to the
   one that it has known longest.
+- A radio that's sent a reading that it already holds acknowledges it, and the reading keeps its
+  place in the queue. If the radio was passing that reading on just then, it keeps it even if that
+  transfer is acknowledged, and sends it again. A full or departing radio refuses even a reading that
+  it holds. A reading that has left a radio can come back and be queued again.
+- A retry is a new decision about where to send.
 - A radio sends a beacon when its backlog or its role differs from that in its last beacon, or in an
   acknowledgment since, and at least every 10 seconds. A gateway sends one every second. A neighbor
   that's silent for over 40 seconds is forgotten.

@@ -20,8 +20,8 @@ find their way around. This is part of the report:
         20m        180           54s             18
         30m          0             -            195
         40m          0             -            256
-        50m        333        15m49s             75
-         1h        187         3m20s             47
+        50m        329        15m46s             81
+         1h        190         3m32s             45
 
 With no file it reads standard input. It exits with 1 for a mistake in the scenario, 2 for a bad
 option or a file that can't be read, and 3 if output was lost. A day with 1,000 containers takes
@@ -38,7 +38,7 @@ time order.
 | `run TIME` | `1h` | How long to simulate |
 | `interval TIME` | `1m` | The time between a container's readings |
 | `capacity COUNT` | `16` | How many readings a radio can queue |
-| `penalty COUNT` | `1` | The penalty of a perfect link between two radios. At 0, fewer readings wait, but radios pass them back and forth, and the copies that this makes can fill the queues |
+| `penalty COUNT` | `1` | The penalty of a perfect link between two radios. At 0, fewer readings wait, but radios pass them back and forth, which makes more traffic and more copies |
 
 | Event | |
 |-|-|
@@ -93,8 +93,9 @@ settings, its turns and its notice, and passes on the frames that it should, is 
 - It skips a beacon only while its last one is under 10 seconds old, and the backlog and role in
   that beacon, and in each acknowledgment since, are still true.
 - No queue outgrows its capacity. A full or departing radio refuses a transfer, without
-  acknowledging it or changing at all. Any other acknowledges it, and queues the reading unless it's
-  a retry of the last transfer that it accepted from that sender.
+  acknowledging it or changing at all. Any other acknowledges it, and queues the reading unless it
+  already holds it, or it's a retry of the last transfer that it accepted from that sender.
+- No radio holds the same reading twice. One that's sent again keeps its place in the queue.
 - Sending leaves a reading in the queue. An acknowledgment removes only the first reading, and only
   if it names that reading's ticket. No ticket is given twice.
 - A departing radio takes on nothing more. It offers a reading whenever it has one and knows of a
@@ -108,8 +109,9 @@ tested.
 **Checked by the compiler:** reading a scenario, playing it and composing the output use no clock,
 file or outside randomness, so the same scenario and seed give the same report.
 
-**Checked at run time,** with a panic: no node's id is used twice, and a link that carries a
-transfer or an acknowledgment ends at a node that's in the yard.
+**Checked at run time,** with a panic: no node's id is used twice, a sensor never gives its radio a
+reading that it already holds, and a link that carries a transfer or an acknowledgment ends at a node
+that's in the yard.
 
 **Only tested:** that steel blocks links, against a separate geometric model, while stacks move and
 containers leave; that readings arrive, and find ways around walls; that a container measures at

@@ -21,8 +21,9 @@ pub data ReadingId { origin: NodeId, taken_at: Seconds }
 
 pub data Reading { id: ReadingId, tenths_celsius: i16 }
 
-// A radio gives a new ticket to each reading that it queues. A reading can come back to a radio
-// that it has left, so only the ticket can tell a retry from a new transfer.
+// A radio gives a new ticket to each reading that it queues, and to its first reading if it accepts
+// that one again. A reading can come back to a radio that it has left, so only the ticket can tell
+// a retry from a new transfer.
 pub type Ticket = Size
 
 pub data Transfer { from: NodeId, to: NodeId, ticket: Ticket, reading: Reading }

@@ -105,7 +105,7 @@ test "in the example, readings stop at the wall and then go around it" with scen
     lines = run_command("wall.txt").stdout.lines().map(line => copy line)
     top = lines.find("Timeline") else panic("the report has a timeline")
     delivered = lines[top + 2..top + 14].filter_map(line => (try line.words().get(1)).to_int())
-    expect delivered.map(count => count / 100) == [1, 1, 1, 0, 0, 3, 1, 1, 1, 1, 1, 1]
+    expect delivered.map(count => count / 100) == [1, 1, 1, 0, 0, 3, 1, 1, 1, 2, 1, 1]
     expect delivered[3..5] == [0, 0]
   })
 }

@@ -2,8 +2,9 @@
 // node acts, and which frames arrive. It may lose, repeat, delay or reorder any of them, but has to
 // prove that it doesn't make up a transfer, an acknowledgment or an advert.
 //
-// No reading vanishes, because its newest copy hasn't been acknowledged, and so can't be let go of.
-// A radio acknowledges a copy only once it has made a newer one, and a gateway once it's listed.
+// No reading vanishes, because some copy of it hasn't been acknowledged, and so can't be let go of.
+// A radio acknowledges a new transfer only once it holds the reading under a ticket that it has
+// never sent, and a gateway once the reading is listed.
 import ./frames { Ack, Advert, Beacon, NodeId, Reading, ReadingId, Seconds, Ticket, Transfer }
 import ./gateway { Gateway }
 import ./ledger { Delivery, Ledger }
@@ -88,10 +89,12 @@ spec fn is_kept(id: ReadingId, devices: [Device], acknowledged: [CopyId]) -> Boo
   }
 }
 
-// Says that `holder` will never give this ticket to a new copy.
+// Says that `holder` will never give this ticket to a new copy, and that it isn't the ticket of one
+// that's still waiting for its turn.
 spec fn is_issued(holder: NodeId, ticket: Ticket, devices: [Device]) -> Bool {
   holder < devices.size and match devices[holder] {
     :radio(radio) => ticket < radio.next_ticket
+      and every at in 1..radio.queue.size { radio.queue[at].ticket != ticket }
     :departed => true
     :gateway(_) | :absent => false
   }
@@ -139,9 +142,7 @@ spec fn Device.is_accepting(self) -> Bool {
   }
 }
 
-spec fn Device.holds(self, id: ReadingId) -> Bool {
-  self is :radio(radio) and any queued in radio.queue { queued.reading.id == id }
-}
+spec fn Device.holds(self, id: ReadingId) -> Bool { self is :radio(radio) and radio.holds(id) }
 
 fn Device.carried(self) -> List<ReadingId> {
   claim every id: ReadingId { result.has(id) == @holds(id) }
@@ -200,6 +201,11 @@ pub fn Nodes.offer(edit self, id: NodeId, now: Seconds) -> Transfer? {
 
   :radio(radio) = edit @devices[id] else return none
   transfer = try radio.offer(now)
+  prove every at in 1..radio.queue.size { radio.queue[at].ticket != transfer.ticket }
+  prove every at, queued in radio.queue { at == 0 or queued.ticket != transfer.ticket }
+  prove every queued in radio.queue { queued.ticket != transfer.ticket or queued == radio.queue[0] }
+  prove is_faithful(transfer, @devices)
+  prove every earlier in @offered { is_faithful(earlier, @devices) }
   @offered = proof_only(@offered + [transfer])
   transfer
 }
@@ -231,6 +237,23 @@ pub fn Nodes.deliver_transfer(edit self, transfer: Transfer, now: Seconds) -> Ac
 
   @acknowledged = proof_only(@acknowledged + [CopyId { holder: ack.to, ticket: ack.ticket }])
   @advertised = proof_only(@advertised + [ack.advert])
+  prove every id in @stored {
+    if id != transfer.reading.id and is_kept(id, old @devices, old @acknowledged) {
+      is_kept(id, @devices, @acknowledged)
+    }
+  }
+
+  prove if (old @devices)[transfer.to] is :radio(before) and not before.is_retry(transfer) {
+    @devices[transfer.to] is :radio(after) and any queued in after.queue {
+      queued.reading.id == transfer.reading.id
+        and not @acknowledged.has(CopyId { holder: after.id, ticket: queued.ticket })
+    }
+  }
+
+  prove if (old @devices)[transfer.to] is :radio(before) and not before.is_retry(transfer) {
+    is_kept(transfer.reading.id, @devices, @acknowledged)
+  }
+
   ack
 }
 

@@ -26,6 +26,21 @@ test "a reading that has come back survives a repeat of the transfer that took i
   expect nodes.devices.map(device => device.carried()) == [[reading.id], []]
 }
 
+test "a reading survives when two radios that hold it pass it to each other at once" {
+  var nodes = two_radios()
+  outward = nodes.must_offer(0, 1)
+  outward_ack = nodes.deliver_transfer(outward, 0) else panic("there's room")
+
+  // A second reading makes the way back downhill.
+  second = ReadingId { origin: 1, taken_at: 0 }
+  expect nodes.store(Reading { ..reading, id: second })
+  back_ack = nodes.deliver_transfer(nodes.must_offer(1, 0), 0) else panic("there's room")
+
+  nodes.deliver_ack(outward_ack, 0)
+  nodes.deliver_ack(back_ack, 0)
+  expect nodes.devices.map(device => device.carried()) == [[reading.id], [second]]
+}
+
 test "a transfer to a container that has just left isn't acknowledged" {
   var nodes = two_radios()
   transfer = nodes.must_offer(0, 1)

@@ -1,6 +1,6 @@
 // The rules that each container's radio follows. A radio sees only the frames that reach it and
 // the time, and answers with the frames to send.
-import ./frames { Ack, Advert, Beacon, NodeId, Reading, Seconds, Ticket, Transfer }
+import ./frames { Ack, Advert, Beacon, NodeId, Reading, ReadingId, Seconds, Ticket, Transfer }
 import ./neighbors {
   Neighbor, Neighbors, beacon_period, has_room, is_downhill, is_recorded, is_roomiest,
   weighted_drop,
@@ -26,7 +26,8 @@ pub type Radio {
   pub readonly next_ticket: Ticket = 0,
   // The last ticket that was accepted from each sender.
   pub readonly receipts: Map<NodeId, Ticket> = Map(),
-  awaited: NodeId? = none,  // Who has yet to acknowledge the last transfer.
+  held: Set<ReadingId> = Set(),  // What's in the queue, which may be too long to search.
+  awaited: Transfer? = none,     // The last transfer, until it's acknowledged.
   last_beacon: SentBeacon? = none,
   // What a neighbor that misses no frame may be going by: the advert in the last beacon, and the
   // one in each acknowledgment since.
@@ -37,15 +38,20 @@ pub type Radio {
   claim every later in 0..@queue.size {
     every earlier in 0..later { @queue[earlier].reading.id != @queue[later].reading.id }
   }
-  // The queue holds the latest tickets, in order, so no two of its readings share one.
-  claim every at, queued in @queue { queued.ticket == @next_ticket - @queue.size + at }
+  claim every queued in @queue { @held.has(queued.reading.id) }
+  claim every id in @held { @holds(id) }
+  // No two readings in the queue share a ticket.
+  claim every later in 0..@queue.size {
+    every earlier in 0..later { @queue[earlier].ticket != @queue[later].ticket }
+  }
+  claim every queued in @queue { queued.ticket < @next_ticket }
   // A ticket is never given again, so it names one reading for good.
   claim every method {
     @next_ticket >= old @next_ticket and every queued in @queue {
       queued.ticket >= old @next_ticket or (old @queue).has(queued)
     }
   }
-  claim every method except [hear_ack] {
+  claim every method except [hear_ack, receive, renew_first_ticket] {
     every queued in old @queue { @queue.has(queued) }
   }
   claim every method except [receive] { identical(@receipts, old @receipts) }
@@ -77,6 +83,10 @@ pub fn Radio.backlog(self) -> u32 { u32(@queue.size) }
 
 pub fn Radio.is_full(self) -> Bool { @queue.size >= @tuning.capacity }
 
+pub spec fn Radio.holds(self, id: ReadingId) -> Bool {
+  any queued in @queue { queued.reading.id == id }
+}
+
 pub spec fn Radio.is_described_by(self, advert: Advert) -> Bool {
   advert.from == @id and advert.backlog == @queue.size and match advert.role {
     :relay => not @is_leaving
@@ -99,14 +109,36 @@ spec fn is_extended(before: Deque<Queued>, after: Deque<Queued>, reading: Readin
 }
 
 fn Radio.enqueue(edit self, reading: Reading) {
-  proved require not @is_full() and not @is_leaving
+  proved require not @is_full() and not @is_leaving and not @holds(reading.id)
 
   @queue.push_back(Queued { ticket: @next_ticket, reading })
+  @held.add(reading.id)
+  @next_ticket += 1
+}
+
+// Says that `after` is `before` with another ticket on its first reading.
+spec fn is_renewed(before: Deque<Queued>, after: Deque<Queued>) -> Bool {
+  after.size == before.size
+    and after.size > 0
+    and after[0].reading == before[0].reading
+    and after[0].ticket != before[0].ticket
+    and every at in 1..before.size { after[at] == before[at] }
+}
+
+// Stops any transfer that's under way from taking the first reading out of the queue.
+fn Radio.renew_first_ticket(edit self) {
+  proved require @queue.size > 0 and not @is_leaving
+
+  claim is_renewed(old @queue, @queue)
+
+  @queue[0].ticket = @next_ticket
   @next_ticket += 1
 }
 
 // Queues a reading from the radio's own sensor. Returns false if the radio is full or departing.
 pub fn Radio.store(edit self, reading: Reading) -> Bool {
+  require not @held.has(reading.id)
+
   claim result == (old @queue.size < @tuning.capacity and not old @is_leaving)
   claim if result { is_extended(old @queue, @queue, reading) } else { @queue == old @queue }
 
@@ -216,13 +248,20 @@ pub fn Radio.offer(edit self, now: Seconds) -> Transfer? {
     }
   }
 
-  if @awaited.take() is some(silent) { @neighbors.note_no_ack(silent) }
+  if @awaited.take() is some(unanswered) { @neighbors.note_no_ack(unanswered.to) }
   @neighbors.forget_silent(now)
 
   oldest = try @queue.first()
   chosen = try @next_hop()
-  @awaited = chosen.advert.from
-  Transfer { from: @id, to: chosen.advert.from, ticket: oldest.ticket, reading: oldest.reading }
+  transfer = Transfer {
+    from: @id,
+    to: chosen.advert.from,
+    ticket: oldest.ticket,
+    reading: oldest.reading,
+  }
+
+  @awaited = transfer
+  transfer
 }
 
 // Says whether this radio has already accepted this very transfer.
@@ -238,8 +277,20 @@ pub fn Radio.receive(edit self, transfer: Transfer) -> Ack? {
   claim (result is none) == (old @queue.size == @tuning.capacity or old @is_leaving)
   claim if result is none or (old self).is_retry(transfer) {
     @queue == old @queue
-  } else {
+  } else if not (old self).holds(transfer.reading.id) {
     is_extended(old @queue, @queue, transfer.reading)
+  } else if (old @queue)[0].reading.id == transfer.reading.id {
+    is_renewed(old @queue, @queue)
+  } else {
+    @queue == old @queue
+  }
+
+  // The sender may let go of its copy, so no acknowledgment that's under way may remove this one.
+  claim if result is not none and not (old self).is_retry(transfer) {
+    any at, queued in @queue {
+      queued.reading.id == transfer.reading.id
+        and (queued.ticket >= old @next_ticket or (at > 0 and queued == (old @queue)[at]))
+    }
   }
 
   claim if result is some(ack) {
@@ -259,7 +310,14 @@ pub fn Radio.receive(edit self, transfer: Transfer) -> Ack? {
 
   if @is_full() or @is_leaving { return none }
   if not @is_retry(transfer) {
-    @enqueue(transfer.reading)
+    if not @held.has(transfer.reading.id) {
+      @enqueue(transfer.reading)
+    } else if @queue[0].reading.id == transfer.reading.id {
+      // The sender will let go of its copy, so this one has to stay, even if it's on its way to
+      // that very sender. Only the first reading can be on its way anywhere.
+      @renew_first_ticket()
+    }
+
     @receipts[transfer.from] = transfer.ticket
   }
 
@@ -286,8 +344,9 @@ pub fn Radio.hear_ack(edit self, ack: Ack, now: Seconds) {
   }
 
   @neighbors.note_ack(ack.advert, now)
-  if @queue.first()?.ticket == ack.ticket {
+  if @awaited?.ticket == ack.ticket { @awaited = none }
+  if @queue.first() is some(first) and first.ticket == ack.ticket {
+    @held.swap_remove(first.reading.id)
     @queue.pop_front()
-    @awaited = none
   }
 }

@@ -65,6 +65,33 @@ test "a reading that comes by a second time is stored again" {
   expect receiver.times() == [1]
 }
 
+test "a reading that's already queued is acknowledged, and keeps its place" {
+  var receiver = radio_with(1, [1, 2, 3])
+  transfer = Transfer { from: 0, to: 1, ticket: 7, reading: reading(each(1, 2, 3)) }
+  expect receiver.must_accept(transfer).advert.backlog == 3
+  expect receiver.times() == [1, 2, 3] and receiver.is_retry(transfer)
+}
+
+test "a full or departing radio refuses even a reading that it holds" {
+  var full = radio_with(1, [1, 2, 3, 4]), leaver = radio_with(1, [1, 2])
+  leaver.prepare_to_leave()
+  transfer = Transfer { from: 0, to: 1, ticket: 7, reading: reading(each(1, 2)) }
+  expect full.receive(transfer) is none and leaver.receive(transfer) is none
+}
+
+test "a reading that's accepted again on its way out stays, and the link isn't blamed" {
+  var sender = radio_with(0, [1, 2, 3]), receiver = radio_with(1, [])
+  sender.listen_to(edit receiver)
+  outward = sender.must_offer()
+  _ = sender.must_accept(Transfer { from: 2, to: 0, ticket: 7, reading: reading(1) })
+  sender.hear_ack(receiver.must_accept(outward), 0)
+  expect sender.times() == [1, 2, 3]
+
+  sender.hear_ack(receiver.must_accept(sender.must_offer()), 0)
+  expect sender.times() == [2, 3] and receiver.times() == [1]
+  expect sender.neighbors.known.map(each => each.quality) == [78]
+}
+
 test "two senders' tickets aren't confused, though they have the same number" {
   var receiver = radio_with(0, [])
   for from in [1, 2, 1, 2] {
