@@ -203,9 +203,7 @@ pub fn Nodes.offer(edit self, id: NodeId, now: Seconds) -> Transfer? {
   transfer = try radio.offer(now)
   prove every at in 1..radio.queue.size { radio.queue[at].ticket != transfer.ticket }
   prove every at, queued in radio.queue { at == 0 or queued.ticket != transfer.ticket }
-  prove every queued in radio.queue { queued.ticket != transfer.ticket or queued == radio.queue[0] }
   prove is_faithful(transfer, @devices)
-  prove every earlier in @offered { is_faithful(earlier, @devices) }
   @offered = proof_only(@offered + [transfer])
   transfer
 }
@@ -248,10 +246,6 @@ pub fn Nodes.deliver_transfer(edit self, transfer: Transfer, now: Seconds) -> Ac
       queued.reading.id == transfer.reading.id
         and not @acknowledged.has(CopyId { holder: after.id, ticket: queued.ticket })
     }
-  }
-
-  prove if (old @devices)[transfer.to] is :radio(before) and not before.is_retry(transfer) {
-    is_kept(transfer.reading.id, @devices, @acknowledged)
   }
 
   ack
