@@ -116,3 +116,184 @@ test "a reading that's sent again after an outage isn't queued twice" (seed: Int
 
     """
 }
+
+test "a container that's moved and given notice hands everything to the gateway beside it" (
+  seed: Int,
+) {
+  yard = """
+    run 24s
+    interval 1s
+    gateway G 0,0 tier 1
+    gateway H 20,0 tier 1
+    reefers 1,0 A
+    outage G for 6s
+    at 16s move A to 21,0
+    at 16s depart A in 6s
+    """
+  expect report_of(yard, seed) == """
+    Readings
+      taken                 16
+      delivered             16
+      still queued           0
+      left undelivered       0
+      no room in own radio   0
+
+    Delays
+      median               6s
+      95th percentile      6s
+      longest              6s
+      oldest still queued   -
+
+    Traffic
+      transfers sent              16
+      refused by full radios       0
+      acknowledgments lost         0
+      copies dropped at gateways   0
+
+    Timeline
+      from  delivered  median delay  queued at end
+        0s          0             -              2
+        2s          0             -              4
+        4s          0             -              6
+        6s          2            6s              6
+        8s          2            6s              6
+       10s          2            6s              6
+       12s          2            6s              6
+       14s          2            6s              6
+       16s          2            6s              4
+       18s          2            6s              2
+       20s          2            6s              0
+       22s          0             -              0
+
+    Most congested radios
+      radio  peak queue  full for  refused  no room for own
+      A               7        0s        0                0
+
+    Departures
+      container  left at  held  handed off  undelivered
+      A              22s     6           6            0
+
+    Readings that left undelivered
+      none
+
+    """
+}
+
+test "a radio that's moved while it's switched off sends nothing to its old gateway" (seed: Int) {
+  yard = """
+    run 10s
+    interval 1s
+    gateway G 0,0 tier 1
+    reefers 1,0 A
+    at 4s outage A for 3s
+    at 5s move A to 20,0
+    """
+  expect report_of(yard, seed) == """
+    Readings
+      taken                 7
+      delivered             4
+      still queued          3
+      left undelivered      0
+      no room in own radio  0
+
+    Delays
+      median               0s
+      95th percentile      0s
+      longest              0s
+      oldest still queued  3s
+
+    Traffic
+      transfers sent              4
+      refused by full radios      0
+      acknowledgments lost        0
+      copies dropped at gateways  0
+
+    Timeline
+      from  delivered  median delay  queued at end
+        0s          1            0s              0
+        1s          1            0s              0
+        2s          1            0s              0
+        3s          1            0s              0
+        4s          0             -              0
+        5s          0             -              0
+        6s          0             -              0
+        7s          0             -              1
+        8s          0             -              2
+        9s          0             -              3
+
+    Most congested radios
+      radio  peak queue  full for  refused  no room for own
+      A               3        0s        0                0
+
+    Departures
+      none
+
+    Readings that left undelivered
+      none
+
+    """
+}
+
+test "a radio isn't told when its neighbor is moved away" (seed: Int) {
+  yard = """
+    run 10s
+    interval 1s
+    penalty 99
+    gateway G 0,0 tier 1
+    reefers 1,0 B
+    reefers 2,0 A
+    at 4s move B to 9,9
+    at 4s boxes 1,0 X
+    at 4s depart A in 3s
+    """
+  expect report_of(yard, seed) == """
+    Readings
+      taken                 14
+      delivered              4
+      still queued           6
+      left undelivered       4
+      no room in own radio   0
+
+    Delays
+      median               0s
+      95th percentile      0s
+      longest              0s
+      oldest still queued  6s
+
+    Traffic
+      transfers sent              7
+      refused by full radios      0
+      acknowledgments lost        0
+      copies dropped at gateways  0
+
+    Timeline
+      from  delivered  median delay  queued at end
+        0s          1            0s              1
+        1s          1            0s              2
+        2s          1            0s              3
+        3s          1            0s              4
+        4s          0             -              5
+        5s          0             -              6
+        6s          0             -              7
+        7s          0             -              4
+        8s          0             -              5
+        9s          0             -              6
+
+    Most congested radios
+      radio  peak queue  full for  refused  no room for own
+      B               6        0s        0                0
+      A               4        0s        0                0
+
+    Departures
+      container  left at  held  handed off  undelivered
+      A               7s     4           0            4
+
+    Readings that left undelivered
+      aboard  reading of  taken at
+      A       A                 0s
+      A       A                 1s
+      A       A                 2s
+      A       A                 3s
+
+    """
+}
