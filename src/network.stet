@@ -81,6 +81,17 @@ fn Network.find_links(self, id: NodeId) -> List<Link> {
 }
 
 fn Network.apply(edit self, action: Action, edit changed: Set<Spot>) {
+  // A container that's moved knows no neighbor, and no other node is told.
+  claim if action is :move(moved, _) {
+    every id, device in @nodes.devices {
+      if id == moved {
+        if device is :radio(radio) { radio.neighbors.known.is_empty() }
+      } else {
+        identical(device, (old @nodes.devices)[id])
+      }
+    }
+  }
+
   match action {
     :raise_mast(id, spot, tier) => {
       @yard.raise_mast(id, spot, tier)

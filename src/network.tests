@@ -170,6 +170,42 @@ test "as the stacks shift, nodes are linked and heard only where no steel is bet
   }
 }
 
+// Writes a small yard in which a container moves every second, and says which. Some are switched
+// off or departing at the time, and some are set down on the same stack.
+fn restless_yard(seed: Int) -> (Text, List<NodeId>) {
+  var rng = random.new(seed), text = "interval 1s\ngateway G 0,0 tier 2\n", moved = List<NodeId>()
+  for id in 1..=6 { text += "reefers {rng.between(1, 3)},{rng.below(2)} C{id}\n" }
+  for time in 0..30 {
+    id = NodeId(rng.between(1, 6))
+    if time is 10 | 20 { text += "at {time}s depart C{time / 10} in 1m\n" }
+    if rng.chance(0.2) { text += "at {time}s outage C{id} for {rng.below(5)}s\n" }
+    text += "at {time}s move C{id} to {rng.between(1, 3)},{rng.below(2)}\n"
+    moved.push(id)
+  }
+
+  (text, moved)
+}
+
+test "a moved radio starts afresh with its neighbors, and no other forgets any" (seed: Int) {
+  (text, moved) = restless_yard(seed)
+  var network = Network.new(parse(text), seed)
+  for now, moved_id in moved {
+    before = copy network.nodes.devices
+    network.run_until(now + 1)
+    for id, device in network.nodes.devices {
+      :radio(radio) = device else continue
+      known = radio.neighbors.known
+      if id == moved_id {
+        // A first beacon gives 70, and an acknowledgment in the same second makes that 74.
+        expect known.all(each => each.heard_at == now and each.quality is 70 | 74)
+      } else if before[id] is :radio(earlier) {
+        ids = known.map(each => each.advert.from)
+        expect earlier.neighbors.known.all(each => ids.has(each.advert.from))
+      }
+    }
+  }
+}
+
 test "a transfer to a remembered gateway stops at a wall from the second that it goes up" {
   yard = "run 20s\ninterval 1s\ngateway G 0,0 tier 1\nreefers 1,0 A\n"
   network = played("{yard}at 10s move A to 2,0\nat 10s boxes 1,0 Wall")

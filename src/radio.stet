@@ -72,6 +72,10 @@ pub type Radio {
   claim every method except [hear, hear_ack] {
     every neighbor in @neighbors.known { (old @neighbors).has_on_record(neighbor.advert) }
   }
+  // Only a beacon can make a neighbor known.
+  claim every method except [hear] {
+    every neighbor in @neighbors.known { (old @neighbors).knows(neighbor.advert.from) }
+  }
 
 pub fn Radio.new(id: NodeId, tuning: Tuning) -> Radio {
   claim result.queue.is_empty() and result.receipts.is_empty()
