@@ -13,9 +13,6 @@
   because the radio may hold the only copy of each of the others. The report counts these.
 - **Should a departing container prefer a gateway?** Here it doesn't. With a gateway 3 cells away
   and an empty radio beside it, it gives several readings to the radio, which may leave with them.
-- **Should a radio forget its neighbors when it's moved?** Here it doesn't know of the move. So it
-  can spend most of a 30-second notice on its old neighbors, and leave with readings that a gateway
-  at the edge of its range would have taken.
 - **Should frames get through where containers meet at an edge?** Here they do, so a diagonal wall
   leaks, and a reefer with steel on every side and on top can still reach a gateway.
 - **Should `at` be refused as a name?** Here it isn't, so `reefers 1,0 A at 5m` puts three reefers
@@ -34,6 +31,7 @@
 6. No frame passes through a steel container.
 7. The same scenario and seed give the same report.
 8. No radio ever holds the same reading twice. Different radios may hold copies.
+9. After a move, a radio sends only to neighbors that it has heard since.
 
 ## Other rules
 - A radio sends its readings in the order that it queued them. A tie between neighbors goes to the
@@ -49,6 +47,10 @@
 - A radio goes by the backlog in the last beacon or acknowledgment that it heard from a neighbor.
 - A link's quality is estimated from missed beacons and acknowledgments, starting at 70%. A radio
   that has been switched off counts a neighbor's missed beacons only from the next one that it hears.
+- A moved container's radio forgets all its neighbors, gateways too, even if it's switched off,
+  departing, or set down on the same stack. It learns of them from their next beacons, as a new radio
+  would. It keeps its queue and its notice, and still knows a retry of a transfer that it accepted.
+  No other radio is told, not even one that comes down a tier.
 - A departing container stops measuring when it gets notice. It hands off to the neighbor whose free
   room, weighted by link quality, is greatest, and a gateway counts as an empty radio.
 - A radio that's switched off takes no readings, but keeps its queue.

@@ -20,8 +20,8 @@ find their way around. This is part of the report:
         20m        180           54s             18
         30m          0             -            195
         40m          0             -            256
-        50m        329        15m46s             81
-         1h        190         3m32s             45
+        50m        322        15m46s             82
+         1h        197         3m45s             47
 
 With no file it reads standard input. It exits with 1 for a mistake in the scenario, 2 for a bad
 option or a file that can't be read, and 3 if output was lost. A day with 1,000 containers takes
@@ -45,7 +45,7 @@ time order.
 | `gateway NAME X,Y tier COUNT` | A gateway on a mast. Tier 1 is level with the lowest containers |
 | `reefers X,Y NAME...` | Containers with radios are put on a stack, lowest first |
 | `boxes X,Y NAME...` | The same, for plain steel containers |
-| `move NAME to X,Y` | A crane moves a container to the top of a stack. Any above it come down a tier |
+| `move NAME to X,Y` | A crane moves a container to the top of a stack. Any above it come down a tier. Its radio forgets its neighbors, and may wait 10 seconds to hear another radio |
 | `depart NAME in TIME` | A container hands off its readings for that long, and then leaves |
 | `outage NAME for TIME` | A radio or a gateway is switched off |
 | `noise N% for TIME` | That share of all frames is lost |
@@ -82,7 +82,8 @@ frame, and that's proved too.
   replace a newer record. The simulation never delays a frame.
 
 **Proved for each radio,** in every state. That the simulation gives each radio the scenario's
-settings, its turns and its notice, and passes on the frames that it should, is only tested.
+settings, its turns, its moves and its notice at the right times, and passes on the frames that it
+should, is only tested.
 - A radio that isn't departing sends only when its backlog, less the one on record for the neighbor,
   exceeds the link's penalty as NOTES.md defines it. If any staying neighbor qualifies it does send,
   to one with the greatest weighted drop.
@@ -90,6 +91,8 @@ settings, its turns and its notice, and passes on the frames that it should, is 
   acknowledgment while the neighbor is known. It considers every neighbor whose record is at most 40
   seconds old. Numbering the beacons so that each counts as new, dating the records, estimating a
   link's quality and breaking ties are only tested.
+- After a move, it sends only to neighbors whose beacons it has heard since. It keeps its queue and
+  its notice, and still knows a retry. The move changes no other radio.
 - It skips a beacon only while its last one is under 10 seconds old, and the backlog and role in
   that beacon, and in each acknowledgment since, are still true.
 - No queue outgrows its capacity. A full or departing radio refuses a transfer, without

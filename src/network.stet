@@ -112,6 +112,7 @@ fn Network.apply(edit self, action: Action, edit changed: Set<Spot>) {
     :move(id, spot) => {
       changed.add(@yard.lift(id))
       @yard.put(id, spot)
+      @nodes.note_moved(id)
       changed.add(spot)
     }
     :outage(id, until) => {

@@ -207,9 +207,17 @@ test "a moved radio starts afresh with its neighbors, and no other forgets any" 
 }
 
 test "a transfer to a remembered gateway stops at a wall from the second that it goes up" {
+  yard = "run 20s\ninterval 1s\ngateway G 0,0 tier 1\nreefers 2,0 A\n"
+  unwalled = played(yard).nodes.ledger.deliveries
+  network = played("{yard}at 10s boxes 1,0 Wall")
+  expect network.transfers_sent == 20 and unwalled.any(each => each.at == 10)
+  expect network.nodes.ledger.deliveries == unwalled.filter(each => each.at < 10)
+}
+
+test "a container that's moved behind a wall stops sending to the gateway" {
   yard = "run 20s\ninterval 1s\ngateway G 0,0 tier 1\nreefers 1,0 A\n"
   network = played("{yard}at 10s move A to 2,0\nat 10s boxes 1,0 Wall")
-  expect (network.transfers_sent, network.nodes.ledger.deliveries.size) == (20, 10)
+  expect (network.transfers_sent, network.nodes.ledger.deliveries.size) == (10, 10)
 }
 
 const beside_gateway = "run 20m\ngateway G 0,0 tier 1\nreefers 1,0 A\n"

@@ -262,6 +262,10 @@ pub fn Nodes.note_switched_off(edit self, id: NodeId) {
   if edit @devices[id] is :radio(radio) { radio.note_switched_off() }
 }
 
+pub fn Nodes.note_moved(edit self, id: NodeId) {
+  if edit @devices[id] is :radio(radio) { radio.note_moved() }
+}
+
 pub fn Nodes.give_notice(edit self, id: NodeId) {
   claim if (old @devices)[id] is :radio(_) { @devices[id] is :radio(after) and after.is_leaving }
 

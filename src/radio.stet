@@ -195,6 +195,15 @@ pub fn Radio.note_switched_off(edit self) {
   @neighbors.note_switched_off()
 }
 
+// After a move, nothing that the radio learned of its links still holds. It won't blame a new link
+// for a transfer that went unanswered on an old one.
+pub fn Radio.note_moved(edit self) {
+  claim @neighbors.known.is_empty() and @queue == old @queue
+
+  @neighbors = Neighbors.new()
+  @awaited = none
+}
+
 // Says that the spec's rule lets a radio with this backlog send to `chosen`, and to none better.
 spec fn is_steepest(chosen: Neighbor, known: [Neighbor], backlog: u32, hop_penalty: u32) -> Bool {
   is_downhill(chosen, backlog, hop_penalty) and every other in known {

@@ -166,3 +166,33 @@ test "a departing radio refuses even its own sensor's reading" {
   leaver.prepare_to_leave()
   expect not leaver.store(reading(2)) and leaver.times() == [1]
 }
+
+test "a moved radio sends nothing until it hears a beacon, and then trusts the link as a new one" {
+  var sender = radio_with(0, [1, 2, 3, 4]), receiver = radio_with(1, [])
+  sender.listen_to(edit receiver)
+  late_ack = receiver.must_accept(sender.must_offer())
+  sender.note_moved()
+  sender.hear_ack(late_ack, 0)
+  expect sender.offer(0) is none and sender.times() == [2, 3, 4]
+
+  sender.listen_to(edit receiver, now: 1)
+  expect sender.offer(1) is not none  // This one is never answered.
+  sender.note_moved()
+  sender.listen_to(edit receiver, now: 11)
+  expect sender.offer(11) is not none
+  expect sender.neighbors.known.map(each => each.quality) == [70]
+}
+
+test "a moved radio still knows a retry, and its neighbors still take its beacons as new" {
+  var sender = radio_with(0, [1, 2, 3, 4]), receiver = radio_with(1, [])
+  sender.listen_to(edit receiver)
+  transfer = sender.must_offer()
+  ack = receiver.must_accept(transfer)
+  receiver.hear_ack(Ack { ..ack, to: 1, ticket: 0 }, 0)
+  receiver.note_moved()
+  _ = receiver.must_accept(transfer)
+  expect receiver.times().is_empty()
+
+  sender.listen_to(edit receiver, now: 1)
+  expect sender.neighbors.known.map(each => each.heard_at) == [1]
+}
