@@ -122,3 +122,16 @@ test "bad input is named, with its exit code" with scenarios {
       == CommandResult { exit_code: 1, stderr: "reefers: the scenario isn't UTF-8\n" }
   })
 }
+
+test "`at` as a name is a mistake, and there's no report" with scenarios {
+  (line, input) = each(
+    (2, "gateway G 0,0 tier 1\nreefers 1,0 A at 5m\n"),
+    (3, "run 10m\nreefers 1,0 A\nat 1m gateway at 0,0 tier 1\n"),
+    (1, "boxes 1,0 at\n"),
+  )
+  with_tool(() => {
+    message = "`at` can't be a name: `at TIME` goes at the start of a line"
+    expect run_command("", input)
+      == CommandResult { exit_code: 1, stderr: "reefers: line {line}: {message}\n" }
+  })
+}

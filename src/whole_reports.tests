@@ -297,3 +297,50 @@ test "a radio isn't told when its neighbor is moved away" (seed: Int) {
 
     """
 }
+
+test "names that only look like `at` or a time are legal" (seed: Int) {
+  yard = """
+    run 3s
+    interval 1s
+    gateway At 0,0 tier 1
+    reefers 1,0 at1
+    boxes 5,5 5m
+    """
+  expect report_of(yard, seed) == """
+    Readings
+      taken                 3
+      delivered             3
+      still queued          0
+      left undelivered      0
+      no room in own radio  0
+
+    Delays
+      median               0s
+      95th percentile      0s
+      longest              0s
+      oldest still queued   -
+
+    Traffic
+      transfers sent              3
+      refused by full radios      0
+      acknowledgments lost        0
+      copies dropped at gateways  0
+
+    Timeline
+      from  delivered  median delay  queued at end
+        0s          1            0s              0
+        1s          1            0s              0
+        2s          1            0s              0
+
+    Most congested radios
+      radio  peak queue  full for  refused  no room for own
+      at1             1        0s        0                0
+
+    Departures
+      none
+
+    Readings that left undelivered
+      none
+
+    """
+}
