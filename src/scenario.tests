@@ -80,3 +80,22 @@ test "a bad time, name, mast or order of lines is refused" {
   expect mistake_in("at 1s move A to 2,0\nrun 1s")
     == "4: a line without `at` has to come before those with it"
 }
+
+test "in every kind of event, `at TIME` is accepted at the start and refused anywhere else" {
+  event = each(
+    "gateway H 9,9 tier 1",
+    "reefers 2,0 B C",
+    "boxes 2,0 W X",
+    "move A to 2,0",
+    "depart A in 9s",
+    "outage A for 9s",
+    "noise 5% for 9s",
+    "lose-acks 5% for 9s",
+  )
+  expect mistake_in("at 5m {event}") == "none"
+
+  words = event.words().list()
+  place = each(1..=words.size)
+  misplaced = "{words[..place].join(" ")} at 5m {words[place..].join(" ")}"
+  expect mistake_in("{each("", "at 1m ")}{misplaced}").starts_with("3: ")
+}
