@@ -15,8 +15,6 @@
   and an empty radio beside it, it gives several readings to the radio, which may leave with them.
 - **Should frames get through where containers meet at an edge?** Here they do, so a diagonal wall
   leaks, and a reefer with steel on every side and on top can still reach a gateway.
-- **Should `at` be refused as a name?** Here it isn't, so `reefers 1,0 A at 5m` puts three reefers
-  in the yard at the start, with no warning.
 
 ## Rules that must always hold
 1. No reading vanishes. Once it's queued, it's delivered, still in a queue, or reported as having
@@ -63,6 +61,7 @@
 - The report names the five radios that were full for longest, with ties going to the higher peak.
 - A line that touches only a container's edge or corner isn't blocked.
 - A gateway needs a spot that no stack ever uses. A name can't be reused, even after a departure.
+- `at` as a name is a mistake in the scenario. `At`, `at1` and `5m` are legal names.
 - If a setting is given twice, the later line wins. Numbers, and times in seconds, are below 2^32.
 - An `at` line at or after the end of the run is refused. A container whose notice lasts to the end
   of the run, or beyond, is still in the yard.

@@ -31,7 +31,7 @@ about 20 seconds.
 
 Each line is a setting or an event, and `#` begins a comment. A time is like `90s`, `5m` or `2h`, and
 a spot is `X,Y`. An event happens at the start, unless its line begins with `at TIME`. Lines go in
-time order.
+time order. Nothing can be named `at`.
 
 | Setting | Default | |
 |-|-|-|

@@ -156,6 +156,10 @@ fn Parser.enroll(edit self, name: Str, kind: Kind) -> NodeId {
     fail BadLine { message: "a name has only ASCII letters, digits, - and _, unlike {name}" }
   }
 
+  if name == "at" {
+    fail BadLine { message: "`at` can't be a name: `at TIME` goes at the start of a line" }
+  }
+
   if @ids.has(name) { fail BadLine { message: "the name {name} has been used" } }
   id = @scenario.members.size
   @ids[name] = id
