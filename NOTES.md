@@ -1,20 +1,7 @@
 # Notes
 
 ## Open questions
-- **Should the last few readings be flushed?** The spec forbids an ordinary transfer unless the
-  backlog difference exceeds the penalty. So a radio far from a gateway always keeps a few readings,
-  which move on only when newer ones arrive. The program follows the spec, and reports them as still
-  queued. It's about `penalty` readings for each hop past the first, so with `capacity 1` and
-  `penalty 1` no ordinary transfer ever goes to a radio.
-- **What is a link's penalty?** The spec doesn't say. Here it's the retries that a reading is
-  expected to need on that link, rounded down, plus the scenario's `penalty` (1 unless it's set) if
-  the neighbor isn't a gateway.
-- **Which reading gives way when a full radio measures its own temperature?** Here it's the new one,
-  because the radio may hold the only copy of each of the others. The report counts these.
-- **Should a departing container prefer a gateway?** Here it doesn't. With a gateway 3 cells away
-  and an empty radio beside it, it gives several readings to the radio, which may leave with them.
-- **Should frames get through where containers meet at an edge?** Here they do, so a diagonal wall
-  leaks, and a reefer with steel on every side and on top can still reach a gateway.
+None.
 
 ## Rules that must always hold
 1. No reading vanishes. Once it's queued, it's delivered, still in a queue, or reported as having
@@ -39,6 +26,12 @@
   transfer is acknowledged, and sends it again. A full or departing radio refuses even a reading that
   it holds. A reading that has left a radio can come back and be queued again.
 - A retry is a new decision about where to send.
+- A link's penalty is the retries that a reading is expected to need on it, rounded down, plus the
+  scenario's `penalty` if the neighbor isn't a gateway.
+- Ordinary transfers don't flush the last readings, which are reported as still queued. With
+  `capacity 1` and `penalty 1`, no ordinary transfer ever goes to a radio.
+- A full radio gives up its own new reading, because it may hold the only copy of each of the others.
+  The report counts these.
 - A radio sends a beacon when its backlog or its role differs from that in its last beacon, or in an
   acknowledgment since, and at least every 10 seconds. A gateway sends one every second. A neighbor
   that's silent for over 40 seconds is forgotten.
@@ -50,7 +43,8 @@
   would. It keeps its queue and its notice, and still knows a retry of a transfer that it accepted.
   No other radio is told, not even one that comes down a tier.
 - A departing container stops measuring when it gets notice. It hands off to the neighbor whose free
-  room, weighted by link quality, is greatest, and a gateway counts as an empty radio.
+  room, weighted by link quality, is greatest, and a gateway counts as an empty radio. It doesn't
+  prefer a gateway, which on a weak link with short notice would lose more readings than it saves.
 - A radio that's switched off takes no readings, but keeps its queue.
 - A container's first reading comes at a random moment in its first interval. Temperatures are
   random, from -19 to -17 °C.

@@ -55,6 +55,15 @@ Each container fills one cubic cell. A frame travels up to 4 cells in a straight
 container in the way stops it. All frames arrive across 1 cell, falling to 55% across 4. A radio
 makes at most one transfer a second. Frames don't collide.
 
+Some results may surprise you:
+- **A diagonal wall leaks.** Frames pass where containers meet at an edge or a corner, so even a
+  reefer with steel on every side and on top can reach a gateway.
+- **The last readings wait for newer ones.** A transfer needs a difference in backlog, so a radio
+  keeps about `penalty` readings for each hop past the first. They move on only when newer ones
+  arrive, which can take many hours if readings are rare.
+- **Copies can still take up room.** A radio never holds a reading twice, but different radios can
+  each hold it. With `penalty 0` and many lost acknowledgments, that can fill the queues.
+
 ## The code
 
 The nodes' rules are in src/radio.stet, neighbors.stet, gateway.stet and ledger.stet, and know
@@ -79,7 +88,7 @@ frame, and that's proved too.
   counted just once is only tested.
 - The backlog and the role that a radio has on record for a neighbor were advertised by that
   neighbor, and were true then. They may be out of date, and an acknowledgment that came late would
-  replace a newer record. The simulation never delays a frame.
+  replace a newer record, since it has no sequence number. The simulation never delays a frame.
 
 **Proved for each radio,** in every state. That the simulation gives each radio the scenario's
 settings, its turns, its moves and its notice at the right times, and passes on the frames that it

@@ -53,6 +53,11 @@ test "readings stop at a new wall, and flow again once a relay can see around it
   expect network.arrivals("A", "G", 20, 30) >= 15
 }
 
+test "a diagonal wall leaks" {
+  network = played("run 10m\ngateway G 0,0 tier 1\nboxes 0,1 W\nboxes 1,0 X\nreefers 1,1 A")
+  expect network.arrivals("A", "G", 0, 10) == 10
+}
+
 test "a moved container finds the gateway at its new place" (seed: Int) {
   network = played(
     "run 20m\ngateway G 0,0 tier 1\ngateway H 9,0 tier 1\nreefers 1,0 A\nat 10m move A to 8,0",
