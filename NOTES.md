@@ -8,8 +8,10 @@ None.
    left on a container, however frames are lost, repeated, delayed or reordered, and even when two
    radios pass it to each other.
 2. The gateways' combined output lists each reading that reached a gateway, and lists it once.
-3. An ordinary transfer happens only when the advertised backlog difference exceeds the link's
-   penalty, and it goes where the drop in backlog, weighted by link quality, is greatest.
+3. An ordinary transfer, of a reading or a blank, happens only when the advertised backlog
+   difference exceeds the link's penalty. A backlog is readings plus blanks. The transfer goes where
+   the drop in backlog, weighted by link quality, is greatest, except that no reading goes to a
+   neighbor that's on record as full.
 4. A full radio refuses a reading without acknowledging it, so no queue outgrows its capacity.
 5. A departing container takes on nothing more, and offers what it carries to any neighbor that
    has room and is staying.
@@ -17,6 +19,9 @@ None.
 7. The same scenario and seed give the same report.
 8. No radio ever holds the same reading twice. Different radios may hold copies.
 9. After a move, a radio sends only to neighbors that it has heard since.
+10. A blank never takes a reading's room or removes one, and is never listed or counted as a reading.
+11. A radio makes blanks exactly when its stuck turns reach `patience`, and no more than it needs.
+    Without `patience` there are no blanks.
 
 ## Other rules
 - A radio sends its readings in the order that it queued them. A tie between neighbors goes to the
@@ -28,14 +33,17 @@ None.
 - A retry is a new decision about where to send.
 - A link's penalty is the retries that a reading is expected to need on it, rounded down, plus the
   scenario's `penalty` if the neighbor isn't a gateway.
-- Ordinary transfers don't flush the last readings, which are reported as still queued. With
-  `capacity 1` and `penalty 1`, no ordinary transfer ever goes to a radio.
+- Without `patience`, ordinary transfers don't flush the last readings, which are reported as still
+  queued, and with `capacity 1` and `penalty 1` no ordinary transfer ever goes to a radio.
+- A second's blanks and readings land in one random order, after every radio has had its turn. So an
+  acknowledgment advertises a blank that landed before its reading, and not one that landed after.
+- `blanks sent` counts every hop, whether or not the blank arrives.
 - A full radio gives up its own new reading, because it may hold the only copy of each of the others.
   The report counts these.
-- A radio sends a beacon when its backlog or its role differs from that in its last beacon, or in an
-  acknowledgment since, and at least every 10 seconds. A gateway sends one every second. A neighbor
-  that's silent for over 40 seconds is forgotten.
-- A radio goes by the backlog in the last beacon or acknowledgment that it heard from a neighbor.
+- A radio sends a beacon when its count of readings, its count of blanks or its role differs from
+  that in its last beacon, or in an acknowledgment since, and at least every 10 seconds. A gateway
+  sends one every second. A neighbor that's silent for over 40 seconds is forgotten.
+- A radio goes by the counts in the last beacon or acknowledgment that it heard from a neighbor.
 - A link's quality is estimated from missed beacons and acknowledgments, starting at 70%. A radio
   that has been switched off counts a neighbor's missed beacons only from the next one that it hears.
 - A moved container's radio forgets all its neighbors, gateways too, even if it's switched off,
@@ -52,6 +60,8 @@ None.
   ends. It's put down to the last container that left with a copy.
 - Delays cover delivered readings, up to their first arrival. The timeline's and the departures'
   queue figures count copies, and the totals under "Readings" don't.
+- In `--containers`, a reading that's delivered at or after its container's notice counts as
+  delivered, but doesn't change `stalest_s`. News goes on aging while a radio is switched off.
 - The report names the five radios that were full for longest, with ties going to the higher peak.
 - A line that touches only a container's edge or corner isn't blocked.
 - A gateway needs a spot that no stack ever uses. A name can't be reused, even after a departure.
