@@ -6,9 +6,10 @@ sends where the drop in backlog, times the link's quality, is greatest. Given a 
 moves and faults, the command reports delays, congestion and the readings that left undelivered.
 
     stet build
-    tmp/main examples/wall.txt              # the report
-    tmp/main examples/wall.txt --seed 2     # the same yard, with other frames lost
-    tmp/main examples/wall.txt --readings   # the gateways' combined output, as CSV
+    tmp/main examples/wall.txt                # the report
+    tmp/main examples/wall.txt --seed 2       # the same yard, with other frames lost
+    tmp/main examples/wall.txt --readings     # the gateways' combined output, as CSV
+    tmp/main examples/wall.txt --containers   # how well each reefer was heard, as CSV
 
 In that example a wall goes up at 30m. At 50m two reefers are set down by its end, and the readings
 find their way around. This is part of the report:
@@ -63,6 +64,21 @@ Some results may surprise you:
   arrive, which can take many hours if readings are rare.
 - **Copies can still take up room.** A radio never holds a reading twice, but different radios can
   each hold it. With `penalty 0` and many lost acknowledgments, that can fill the queues.
+
+## Seeing who was heard
+
+`--containers` prints CSV in place of the report, and can't be given with `--readings`. Each reefer
+has a row, in the scenario's order, even if it left or was never heard.
+
+| Column | |
+|-|-|
+| `container` | Its name |
+| `taken` | Its own readings, including those that its radio had no room for |
+| `delivered` | How many of those reached a gateway |
+| `stalest_s` | The greatest age of its news, in seconds, from its arrival up to and including its notice or the run's end |
+
+At any second, a reefer's news dates from the taking of its newest reading that was delivered before
+that second, or from its arrival if there's none.
 
 ## The code
 

@@ -9,9 +9,10 @@ import ./scenario
 // scenario from FILE, or from standard input.
 data Options {
   file: cli.File?,
-  seed: Int = 1,   // decides which frames are lost, and when each container measures
-  readings: Bool,  // print the gateways' combined output as CSV, in place of the report
-}
+  seed: Int = 1,     // decides which frames are lost, and when each container measures
+  readings: Bool,    // print the gateways' combined output as CSV, in place of the report
+  containers: Bool,  // print how well each reefer was heard as CSV, in place of the report
+} where not (readings and containers), "give --readings or --containers, not both"
 
 Options is cli.Cli { file as "FILE" }
 
@@ -27,7 +28,14 @@ fn main() -> u8 {
   }
 
   played = outcome.play(plan, options.seed)
-  output = if options.readings { report.readings(played) } else { report.summary(played) }
+  output = if options.readings {
+    report.readings(played)
+  } else if options.containers {
+    report.containers(played)
+  } else {
+    report.summary(played)
+  }
+
   io.with_stdout(add => add(output)) catch e {
     return io.report(3, "reefers: the output is incomplete: {e}")
   }

@@ -83,6 +83,40 @@ test "--readings lists what the gateways got" with scenarios {
   })
 }
 
+test "--containers has a row for each reefer, even one that left or was never heard"
+    with scenarios {
+  input = """
+    run 20s
+    interval 1s
+    capacity 4
+    gateway G 0,0 tier 1
+    reefers 1,0 B
+    boxes 9,9 X
+    reefers 9,9 A
+    at 3s outage G for 6s
+    at 5s reefers 30,0 D
+    at 12s depart D in 2s
+    at 15s outage B for 2s
+    at 19s reefers 40,0 C
+    at 19s depart C in 0s
+    """
+  heading = "container,taken,delivered,stalest_s\n"
+  with_tool(() => {
+    expect run_command("--seed 1 --containers", input)
+      == CommandResult { stdout: "{heading}B,18,12,7\nA,20,0,20\nD,7,0,7\nC,0,0,0\n" }
+    expect run_command("--containers", input: "") == CommandResult { stdout: heading }
+  })
+}
+
+test "--containers with --readings is a bad option, whatever the scenario" with scenarios {
+  with_tool(() => {
+    expect run_command("--containers --readings", input: each(small, "fly A")) == CommandResult {
+      exit_code: 2,
+      stderr: "reefers: give --readings or --containers, not both (see --help)\n",
+    }
+  })
+}
+
 test "an empty yard has nothing to report" with scenarios {
   with_tool(() => {
     stdout = run_command("", input: "").stdout

@@ -1,5 +1,6 @@
 // Puts an outcome into words.
 import unicode { Align, format_table }
+import ./coverage
 import ./frames { NodeId }
 import ./network { Congestion }
 import ./outcome { Outcome, percentile }
@@ -27,6 +28,16 @@ pub fn readings(outcome: Outcome) -> Text uses nothing {
     celsius = (F64(delivery.reading.tenths_celsius) / 10.0).to_fixed(1)
     gateway = name(outcome, delivery.gateway)
     csv.add("{name(outcome, id.origin)},{id.taken_at},{celsius},{gateway},{delivery.at}\n")
+  }
+
+  csv
+}
+
+// How well each reefer was heard, as CSV.
+pub fn containers(outcome: Outcome) -> Text uses nothing {
+  var csv = "container,taken,delivered,stalest_s\n"
+  for row in coverage.by_reefer(outcome.network) {
+    csv.add("{name(outcome, row.container)},{row.taken},{row.delivered},{row.stalest}\n")
   }
 
   csv

@@ -1,0 +1,59 @@
+// Works out how well each reefer was heard during a run.
+import ./frames { NodeId, Seconds }
+import ./ledger { Delivery }
+import ./network { Network }
+
+// `taken` and `delivered` count the container's own readings. `stalest` is in seconds.
+pub data Coverage { container: NodeId, taken: Size, delivered: Size, stalest: Int }
+
+data History {
+  arrived_at: Seconds = 0,
+  until: Seconds,  // its notice, or else the end of the run
+  stored: Size = 0,
+  deliveries: List<Delivery> = [],
+}
+
+// Lists every reefer, in the scenario's order.
+pub fn by_reefer(network: Network) -> List<Coverage> {
+  var reefers = List<Coverage>()
+  for id, history in histories(network) {
+    if network.scenario.members[id].kind is not :reefer { continue }
+    reefers.push(Coverage {
+      container: id,
+      taken: history.stored + network.congestion[id].skipped,
+      delivered: history.deliveries.size,
+      stalest: stalest(history.deliveries, history.arrived_at, history.until),
+    })
+  }
+
+  reefers
+}
+
+// A NodeId is a position in the result.
+fn histories(network: Network) -> List<History> {
+  var all = List.filled(network.scenario.members.size, History { until: network.now })
+  for event in network.scenario.events {
+    if event.action is :arrive(id, _) { all[id].arrived_at = event.at }
+    if event.action is :give_notice(id) { all[id].until = event.at }
+  }
+
+  for id in network.nodes.stored { all[id.origin].stored += 1 }
+  for delivery in network.nodes.ledger.deliveries {
+    all[delivery.reading.id.origin].deliveries.push(delivery)
+  }
+
+  all
+}
+
+// Returns the greatest age of one container's news, from its arrival up to and including `until`.
+// News only gets fresher after a delivery, so it's oldest in the second of one, or at the end.
+fn stalest(deliveries: [Delivery], arrived_at: Seconds, until: Seconds) -> Int {
+  var dates_from = arrived_at, greatest = 0
+  for delivery in deliveries {
+    if delivery.at >= until { break }
+    greatest = max(greatest, delivery.at - dates_from)
+    dates_from = max(dates_from, delivery.reading.id.taken_at)
+  }
+
+  max(greatest, until - dates_from)
+}
