@@ -11,7 +11,7 @@ pub type Role =
   | leaving  // the radio of a container that's about to depart, which accepts nothing
 
 // What a node tells its neighbors about itself.
-pub data Advert { from: NodeId, role: Role, backlog: u32 }
+pub data Advert { from: NodeId, role: Role, readings: u32 }
 
 // A node numbers its beacons, so that a listener can tell how many it has missed.
 pub data Beacon { advert: Advert, number: Size }

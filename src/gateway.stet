@@ -7,9 +7,9 @@ pub type Gateway { pub readonly id: NodeId, next_beacon: Size = 0 }
 pub fn Gateway.new(id: NodeId) -> Gateway { Gateway { id } }
 
 fn Gateway.advert(self) -> Advert {
-  claim result.from == @id and result.role is :gateway and result.backlog == 0
+  claim result.from == @id and result.role is :gateway and result.readings == 0
 
-  Advert { from: @id, role: :gateway, backlog: 0 }
+  Advert { from: @id, role: :gateway, readings: 0 }
 }
 
 // A gateway has mains power, so it sends a beacon every second. That lets a radio regain trust in

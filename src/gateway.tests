@@ -9,7 +9,7 @@ test "a copy is acknowledged, but only the first arrival at any gateway is liste
   var ledger = Ledger.new()
   _ = Gateway.new(8).receive(transfer(1, 10), 14, edit ledger)
   ack = Gateway.new(9).receive(transfer(1, 10), 20, edit ledger)
-  expect ack == Ack { advert: Advert { from: 9, role: :gateway, backlog: 0 }, to: 3, ticket: 5 }
+  expect ack == Ack { advert: Advert { from: 9, role: :gateway, readings: 0 }, to: 3, ticket: 5 }
   expect ledger.deliveries.map(each => (each.gateway, each.delay())) == [(8, 4)]
   expect ledger.deliveries[0].reading == transfer(1, 10).reading
   expect ledger.copies_dropped == 1

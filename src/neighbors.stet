@@ -47,7 +47,7 @@ pub fn Neighbor.penalty(self, hop_penalty: u32) -> Int {
 }
 
 // How far the backlog falls from a radio to this neighbor.
-pub fn Neighbor.drop_from(self, backlog: u32) -> Int { Int(backlog) - Int(@advert.backlog) }
+pub fn Neighbor.drop_from(self, backlog: u32) -> Int { Int(backlog) - Int(@advert.readings) }
 
 fn Neighbor.is_forgotten(self, now: Seconds) -> Bool { now - @heard_at > max_silence }
 
@@ -62,19 +62,19 @@ fn Neighbor.quality_after(self, beacon: Beacon, now: Seconds) -> Quality {
 
 pub spec fn is_downhill(neighbor: Neighbor, backlog: u32, hop_penalty: u32) -> Bool {
   neighbor.advert.role is not :leaving
-    and backlog - neighbor.advert.backlog > neighbor.penalty(hop_penalty)
+    and backlog - neighbor.advert.readings > neighbor.penalty(hop_penalty)
 }
 
 pub spec fn weighted_drop(neighbor: Neighbor, backlog: u32) -> Int {
-  (backlog - neighbor.advert.backlog) * neighbor.quality
+  (backlog - neighbor.advert.readings) * neighbor.quality
 }
 
 pub spec fn has_room(neighbor: Neighbor, capacity: u32) -> Bool {
-  neighbor.advert.role is not :leaving and neighbor.advert.backlog < capacity
+  neighbor.advert.role is not :leaving and neighbor.advert.readings < capacity
 }
 
 pub spec fn weighted_room(neighbor: Neighbor, capacity: u32) -> Int {
-  (capacity - neighbor.advert.backlog) * neighbor.quality
+  (capacity - neighbor.advert.readings) * neighbor.quality
 }
 
 // Says that a departing radio may hand off to `chosen`, and to none better.
@@ -212,7 +212,7 @@ pub fn Neighbors.steepest(self, backlog: u32, hop_penalty: u32) -> Neighbor? {
   }
 
   // However the penalty is worked out, a reading never goes to a queue that's as long as this one.
-  claim if result is some(chosen) { chosen.advert.backlog < backlog }
+  claim if result is some(chosen) { chosen.advert.readings < backlog }
 
   @best_drop(backlog, neighbor => neighbor.penalty(hop_penalty))
 }

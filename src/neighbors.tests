@@ -1,11 +1,11 @@
 import ./frames { Role }
 
-fn neighbor(from: NodeId, backlog: u32, quality: Quality, role: Role = :relay) -> Neighbor {
-  Neighbor { advert: Advert { from, role, backlog }, quality, last_beacon: 0, heard_at: 0 }
+fn neighbor(from: NodeId, readings: u32, quality: Quality, role: Role = :relay) -> Neighbor {
+  Neighbor { advert: Advert { from, role, readings }, quality, last_beacon: 0, heard_at: 0 }
 }
 
-fn beacon(number: Size, backlog: u32 = 0) -> Beacon {
-  Beacon { advert: Advert { from: 1, role: :relay, backlog }, number }
+fn beacon(number: Size, readings: u32 = 0) -> Beacon {
+  Beacon { advert: Advert { from: 1, role: :relay, readings }, number }
 }
 
 fn steepest_of(take known: List<Neighbor>, backlog: u32) -> NodeId? {
@@ -75,8 +75,8 @@ test "the estimate follows the share of beacons that arrive" {
 
 test "a late or repeated beacon changes nothing" {
   var neighbors = Neighbors.new()
-  neighbors.hear(beacon(5, backlog: 3), 0)
-  neighbors.hear(beacon(each(4, 5), backlog: 9), 1)
+  neighbors.hear(beacon(5, readings: 3), 0)
+  neighbors.hear(beacon(each(4, 5), readings: 9), 1)
   expect neighbors.known == [Neighbor { ..neighbor(1, 3, 70), last_beacon: 5 }]
 }
 

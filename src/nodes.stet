@@ -8,7 +8,8 @@
 import ./frames { Ack, Advert, Beacon, NodeId, Reading, ReadingId, Seconds, Ticket, Transfer }
 import ./gateway { Gateway }
 import ./ledger { Delivery, Ledger }
-import ./radio { Radio, Tuning }
+import ./radio { Radio }
+import ./tuning { Tuning }
 
 // A plain box's device is absent, and so is that of anything that's yet to arrive.
 pub type Device = radio(Radio) | gateway(Gateway) | absent | departed
@@ -113,7 +114,7 @@ spec fn is_faithful(transfer: Transfer, devices: [Device]) -> Bool {
 spec fn is_true(advert: Advert, devices: [Device]) -> Bool {
   advert.from < devices.size and match devices[advert.from] {
     :radio(radio) => radio.is_described_by(advert)
-    :gateway(_) => advert.role is :gateway and advert.backlog == 0
+    :gateway(_) => advert.role is :gateway and advert.readings == 0
     :absent | :departed => false
   }
 }

@@ -4,7 +4,8 @@ import random
 import ./frames { Ack, Beacon, NodeId, Reading, ReadingId, Seconds, Transfer }
 import ./gateway { Gateway }
 import ./ledger { Ledger }
-import ./radio { Radio, Tuning }
+import ./radio { Radio }
+import ./tuning { Tuning }
 
 const radio_count = 4
 const gateway_count = 2

@@ -5,9 +5,7 @@ import ./neighbors {
   Neighbor, Neighbors, beacon_period, has_room, is_downhill, is_recorded, is_roomiest,
   weighted_drop,
 }
-
-// These are the same for every radio in a yard.
-pub data Tuning { capacity: u32, hop_penalty: u32 }
+import ./tuning { Tuning }
 
 pub data Queued { ticket: Ticket, reading: Reading }
 
@@ -92,7 +90,7 @@ pub spec fn Radio.holds(self, id: ReadingId) -> Bool {
 }
 
 pub spec fn Radio.is_described_by(self, advert: Advert) -> Bool {
-  advert.from == @id and advert.backlog == @queue.size and match advert.role {
+  advert.from == @id and advert.readings == @queue.size and match advert.role {
     :relay => not @is_leaving
     :leaving => @is_leaving
     :gateway => false
@@ -102,7 +100,7 @@ pub spec fn Radio.is_described_by(self, advert: Advert) -> Bool {
 fn Radio.advert(self) -> Advert {
   claim @is_described_by(result)
 
-  Advert { from: @id, role: if @is_leaving { :leaving } else { :relay }, backlog: @backlog() }
+  Advert { from: @id, role: if @is_leaving { :leaving } else { :relay }, readings: @backlog() }
 }
 
 // Says that `after` is `before` with `reading` added at the back.

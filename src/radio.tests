@@ -68,7 +68,7 @@ test "a reading that comes by a second time is stored again" {
 test "a reading that's already queued is acknowledged, and keeps its place" {
   var receiver = radio_with(1, [1, 2, 3])
   transfer = Transfer { from: 0, to: 1, ticket: 7, reading: reading(each(1, 2, 3)) }
-  expect receiver.must_accept(transfer).advert.backlog == 3
+  expect receiver.must_accept(transfer).advert.readings == 3
   expect receiver.times() == [1, 2, 3] and receiver.is_retry(transfer)
 }
 

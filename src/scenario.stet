@@ -1,8 +1,8 @@
 // Reads a scenario: the settings, the yard at the start, and what happens to it. README.md has the
 // format. Each line is checked against those above it, so a scenario that parses can be run.
 import ./frames { NodeId, Seconds }
-import ./radio { Tuning }
 import ./yard { Spot }
+import ./tuning { Tuning }
 
 pub type Kind = reefer | box | gateway
 
