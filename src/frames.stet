@@ -10,8 +10,14 @@ pub type Role =
   | relay    // a container's radio
   | leaving  // the radio of a container that's about to depart, which accepts nothing
 
+// A blank is a unit of backlog that carries no reading. Blanks have no limit, and at the greatest
+// penalty a long run can make more than an Int holds.
+pub type BlankCount = i128 where it >= 0
+
 // What a node tells its neighbors about itself.
-pub data Advert { from: NodeId, role: Role, readings: u32 }
+pub data Advert { from: NodeId, role: Role, readings: u32, blanks: BlankCount = 0 }
+
+pub fn Advert.backlog(self) -> i128 { @blanks + @readings }
 
 // A node numbers its beacons, so that a listener can tell how many it has missed.
 pub data Beacon { advert: Advert, number: Size }

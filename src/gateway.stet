@@ -7,7 +7,10 @@ pub type Gateway { pub readonly id: NodeId, next_beacon: Size = 0 }
 pub fn Gateway.new(id: NodeId) -> Gateway { Gateway { id } }
 
 fn Gateway.advert(self) -> Advert {
-  claim result.from == @id and result.role is :gateway and result.readings == 0
+  claim result.from == @id
+    and result.role is :gateway
+    and result.readings == 0
+    and result.blanks == 0
 
   Advert { from: @id, role: :gateway, readings: 0 }
 }

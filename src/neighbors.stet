@@ -1,6 +1,7 @@
 // What a radio knows about the nodes that it can hear, and which should get its next reading.
 // There are no routes here: only each neighbor's backlog, and how well the link to it has worked.
 import ./frames { Advert, Beacon, NodeId, Seconds }
+import ./tuning { Tuning }
 
 // A node sends a beacon at least this often.
 pub const beacon_period = 10
@@ -13,6 +14,9 @@ pub type Quality = Int where 1 <= it <= 100
 
 // One beacon says little about a link, so the estimate starts below the top.
 const first_quality = 70
+
+// What a backlog is made of.
+pub type Unit = reading | blank
 
 pub data Neighbor {
   advert: Advert,
@@ -47,7 +51,12 @@ pub fn Neighbor.penalty(self, hop_penalty: u32) -> Int {
 }
 
 // How far the backlog falls from a radio to this neighbor.
-pub fn Neighbor.drop_from(self, backlog: u32) -> Int { Int(backlog) - Int(@advert.readings) }
+pub fn Neighbor.drop_from(self, backlog: i128) -> i128 { backlog - @advert.backlog() }
+
+// Says whether this neighbor, going by its record, would take a unit. A blank needs no room.
+fn Neighbor.takes(self, unit: Unit, capacity: u32) -> Bool {
+  @advert.role is not :leaving and (unit is :blank or @advert.readings < capacity)
+}
 
 fn Neighbor.is_forgotten(self, now: Seconds) -> Bool { now - @heard_at > max_silence }
 
@@ -60,17 +69,38 @@ fn Neighbor.quality_after(self, beacon: Beacon, now: Seconds) -> Quality {
   after_success(quality)
 }
 
-pub spec fn is_downhill(neighbor: Neighbor, backlog: u32, hop_penalty: u32) -> Bool {
+pub spec fn is_downhill(neighbor: Neighbor, backlog: Int, hop_penalty: u32) -> Bool {
   neighbor.advert.role is not :leaving
-    and backlog - neighbor.advert.readings > neighbor.penalty(hop_penalty)
+    and backlog - (neighbor.advert.readings + neighbor.advert.blanks)
+      > neighbor.penalty(hop_penalty)
 }
 
-pub spec fn weighted_drop(neighbor: Neighbor, backlog: u32) -> Int {
-  (backlog - neighbor.advert.readings) * neighbor.quality
+spec fn weighted_drop(neighbor: Neighbor, backlog: Int) -> Int {
+  (backlog - (neighbor.advert.readings + neighbor.advert.blanks)) * neighbor.quality
 }
 
 pub spec fn has_room(neighbor: Neighbor, capacity: u32) -> Bool {
   neighbor.advert.role is not :leaving and neighbor.advert.readings < capacity
+}
+
+pub spec fn qualifies(neighbor: Neighbor, unit: Unit, backlog: Int, tuning: Tuning) -> Bool {
+  is_downhill(neighbor, backlog, tuning.hop_penalty)
+    and (unit is :blank or has_room(neighbor, tuning.capacity))
+}
+
+// Says that the spec's rule lets a radio with this backlog send to `chosen`, and to none better.
+pub spec fn is_steepest(
+  chosen: Neighbor,
+  known: [Neighbor],
+  unit: Unit,
+  backlog: Int,
+  tuning: Tuning,
+) -> Bool {
+  qualifies(chosen, unit, backlog, tuning) and every other in known {
+    if qualifies(other, unit, backlog, tuning) {
+      weighted_drop(other, backlog) <= weighted_drop(chosen, backlog)
+    }
+  }
 }
 
 pub spec fn weighted_room(neighbor: Neighbor, capacity: u32) -> Int {
@@ -197,37 +227,30 @@ pub fn Neighbors.forget_silent(edit self, now: Seconds) {
 }
 
 // Chooses where an ordinary transfer goes, if anywhere.
-pub fn Neighbors.steepest(self, backlog: u32, hop_penalty: u32) -> Neighbor? {
-  claim (result is none) == every other in @known { not is_downhill(other, backlog, hop_penalty) }
+pub fn Neighbors.steepest(self, unit: Unit, backlog: i128, tuning: Tuning) -> Neighbor? {
+  claim (result is none) == every other in @known { not qualifies(other, unit, backlog, tuning) }
   claim if result is some(chosen) {
-    @known.has(chosen) and is_downhill(chosen, backlog, hop_penalty)
+    @known.has(chosen) and is_steepest(chosen, @known, unit, backlog, tuning)
   }
 
-  claim if result is some(chosen) {
-    every other in @known {
-      if is_downhill(other, backlog, hop_penalty) {
-        weighted_drop(other, backlog) <= weighted_drop(chosen, backlog)
-      }
-    }
-  }
+  // However the penalty is worked out, nothing goes to a backlog that's as long as this one.
+  claim if result is some(chosen) { chosen.advert.readings + chosen.advert.blanks < backlog }
 
-  // However the penalty is worked out, a reading never goes to a queue that's as long as this one.
-  claim if result is some(chosen) { chosen.advert.readings < backlog }
-
-  @best_drop(backlog, neighbor => neighbor.penalty(hop_penalty))
+  @known
+    .filter(
+      each => each.takes(unit, tuning.capacity)
+        and each.drop_from(backlog) > each.penalty(tuning.hop_penalty)
+    )
+    .max_by(each => each.drop_from(backlog) * each.quality)
 }
 
-// Chooses who gets a departing container's next reading. The radio acts as if it were full and
-// penalties didn't exist, so any neighbor with room will do.
+// Chooses who gets a departing container's next reading. Blanks and penalties don't count, so any
+// neighbor with room will do.
 pub fn Neighbors.roomiest(self, capacity: u32) -> Neighbor? {
   claim (result is none) == every other in @known { not has_room(other, capacity) }
   claim if result is some(chosen) { @known.has(chosen) and is_roomiest(chosen, @known, capacity) }
 
-  @best_drop(capacity, _ => 0)
-}
-
-fn Neighbors.best_drop(self, backlog: u32, penalty: fn(Neighbor) -> Int) -> Neighbor? {
   @known
-    .filter(each => each.advert.role is not :leaving and each.drop_from(backlog) > penalty(each))
-    .max_by(each => each.drop_from(backlog) * each.quality)
+    .filter(each => each.takes(:reading, capacity))
+    .max_by(each => (Int(capacity) - each.advert.readings) * each.quality)
 }

@@ -1,15 +1,20 @@
-import ./frames { Role }
+import ./frames { BlankCount, Role }
 
 fn neighbor(from: NodeId, readings: u32, quality: Quality, role: Role = :relay) -> Neighbor {
   Neighbor { advert: Advert { from, role, readings }, quality, last_beacon: 0, heard_at: 0 }
+}
+
+fn Neighbor.with_blanks(self, blanks: BlankCount) -> Neighbor {
+  Neighbor { ..self, advert: Advert { ..@advert, blanks } }
 }
 
 fn beacon(number: Size, readings: u32 = 0) -> Beacon {
   Beacon { advert: Advert { from: 1, role: :relay, readings }, number }
 }
 
-fn steepest_of(take known: List<Neighbor>, backlog: u32) -> NodeId? {
-  Neighbors { known }.steepest(backlog, hop_penalty: 1).map(chosen => chosen.advert.from)
+fn steepest_of(take known: List<Neighbor>, backlog: u32, unit: Unit = :reading) -> NodeId? {
+  tuning = Tuning { capacity: 10, hop_penalty: 1 }
+  Neighbors { known }.steepest(unit, backlog, tuning).map(chosen => chosen.advert.from)
 }
 
 fn penalty_of(role: Role, quality: Quality, hop_penalty: u32) -> Int {
@@ -45,6 +50,19 @@ test "a gateway takes a radio's last reading" {
   expect steepest_of([neighbor(1, 0, 100, :gateway)], backlog: 0) is none
 }
 
+test "a neighbor's blanks count in its backlog, for the penalty and for the weight" {
+  unit = each(Unit.all)
+  expect steepest_of([neighbor(1, 1, 100).with_blanks(3)], backlog: 5, unit: unit) is none
+  expect steepest_of([neighbor(1, 1, 100).with_blanks(3)], backlog: 6, unit: unit) == 1
+  expect steepest_of([neighbor(1, 0, 100).with_blanks(3), neighbor(2, 2, 100)], 9, unit) == 2
+}
+
+test "a full neighbor gets a blank but no reading, and a departing one gets neither" {
+  known: List<Neighbor> = [neighbor(1, 0, 100, :leaving), neighbor(2, 10, 100), neighbor(3, 9, 60)]
+  expect steepest_of(known, backlog: 30, unit: :blank) == 2
+  expect steepest_of(known, backlog: 30, unit: :reading) == 3
+}
+
 fn roomiest_of(take known: List<Neighbor>) -> NodeId? {
   Neighbors { known }.roomiest(capacity: 10).map(chosen => chosen.advert.from)
 }
@@ -53,6 +71,10 @@ test "a handoff goes to the most free room, weighted by link quality" {
   expect roomiest_of([neighbor(1, 9, 100), neighbor(2, 2, 100), neighbor(3, 5, 100)]) == 2
   expect roomiest_of([neighbor(1, 4, 60), neighbor(2, 5, 100)]) == 2
   expect roomiest_of([neighbor(1, 5, 100), neighbor(2, 1, 60)]) == 2
+}
+
+test "a handoff takes no account of blanks" {
+  expect roomiest_of([neighbor(1, 3, 100), neighbor(2, 2, 100).with_blanks(50)]) == 2
 }
 
 test "in a handoff a gateway ties with an empty radio, and the one heard first wins" {

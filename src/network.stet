@@ -159,7 +159,7 @@ fn Network.take_readings(edit self) {
 
 fn Network.note_peak(edit self, id: NodeId) {
   :radio(radio) = @nodes.devices[id] else return
-  @congestion[id].peak = max(@congestion[id].peak, radio.backlog())
+  @congestion[id].peak = max(@congestion[id].peak, u32(radio.queue.size))
 }
 
 fn Network.is_full(self, id: NodeId) -> Bool {

@@ -114,7 +114,7 @@ spec fn is_faithful(transfer: Transfer, devices: [Device]) -> Bool {
 spec fn is_true(advert: Advert, devices: [Device]) -> Bool {
   advert.from < devices.size and match devices[advert.from] {
     :radio(radio) => radio.is_described_by(advert)
-    :gateway(_) => advert.role is :gateway and advert.readings == 0
+    :gateway(_) => advert.role is :gateway and advert.readings == 0 and advert.blanks == 0
     :absent | :departed => false
   }
 }

@@ -2,8 +2,7 @@
 // the time, and answers with the frames to send.
 import ./frames { Ack, Advert, Beacon, NodeId, Reading, ReadingId, Seconds, Ticket, Transfer }
 import ./neighbors {
-  Neighbor, Neighbors, beacon_period, has_room, is_downhill, is_recorded, is_roomiest,
-  weighted_drop,
+  Neighbor, Neighbors, beacon_period, has_room, is_recorded, is_roomiest, is_steepest, qualifies,
 }
 import ./tuning { Tuning }
 
@@ -202,15 +201,6 @@ pub fn Radio.note_moved(edit self) {
   @awaited = none
 }
 
-// Says that the spec's rule lets a radio with this backlog send to `chosen`, and to none better.
-spec fn is_steepest(chosen: Neighbor, known: [Neighbor], backlog: u32, hop_penalty: u32) -> Bool {
-  is_downhill(chosen, backlog, hop_penalty) and every other in known {
-    if is_downhill(other, backlog, hop_penalty) {
-      weighted_drop(other, backlog) <= weighted_drop(chosen, backlog)
-    }
-  }
-}
-
 // From now on, the radio refuses readings and hands off the ones that it has.
 pub fn Radio.prepare_to_leave(edit self) {
   claim @is_leaving and @queue == old @queue
@@ -220,7 +210,7 @@ pub fn Radio.prepare_to_leave(edit self) {
 
 fn Radio.next_hop(self) -> Neighbor? {
   if @is_leaving { return @neighbors.roomiest(@tuning.capacity) }
-  @neighbors.steepest(@backlog(), @tuning.hop_penalty)
+  @neighbors.steepest(:reading, @backlog(), @tuning)
 }
 
 // Returns this second's transfer, if there's one to make. The reading stays in the queue until it's
@@ -241,10 +231,10 @@ pub fn Radio.offer(edit self, now: Seconds) -> Transfer? {
     if result is some(sent) {
       any chosen in @neighbors.known {
         chosen.advert.from == sent.to
-          and is_steepest(chosen, @neighbors.known, @backlog(), @tuning.hop_penalty)
+          and is_steepest(chosen, @neighbors.known, :reading, @backlog(), @tuning)
       }
     } else {
-      every other in @neighbors.known { not is_downhill(other, @backlog(), @tuning.hop_penalty) }
+      every other in @neighbors.known { not qualifies(other, :reading, @backlog(), @tuning) }
     }
   }
 
