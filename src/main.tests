@@ -169,3 +169,10 @@ test "`at` as a name is a mistake, and there's no report" with scenarios {
       == CommandResult { exit_code: 1, stderr: "reefers: line {line}: {message}\n" }
   })
 }
+
+test "a patience of 0 is a mistake, and there's no report" with scenarios {
+  with_tool(() => {
+    expect run_command("", input: "run 10m\npatience 0s\ngateway G 0,0 tier 1\nreefers 1,0 R1\n")
+      == CommandResult { exit_code: 1, stderr: "reefers: line 2: this can't be 0\n" }
+  })
+}

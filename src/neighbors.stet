@@ -244,6 +244,20 @@ pub fn Neighbors.steepest(self, unit: Unit, backlog: i128, tuning: Tuning) -> Ne
     .max_by(each => each.drop_from(backlog) * each.quality)
 }
 
+// Returns the least backlog that would let a reading go somewhere, or none if nobody has room.
+pub fn Neighbors.backlog_needed(self, tuning: Tuning) -> i128? {
+  claim (result is none) == every other in @known { not has_room(other, tuning.capacity) }
+  claim if result is some(needed) {
+    (any other in @known { qualifies(other, :reading, needed, tuning) })
+      and every other in @known { not qualifies(other, :reading, needed - 1, tuning) }
+  }
+
+  @known
+    .filter(each => each.takes(:reading, tuning.capacity))
+    .map(each => each.advert.backlog() + each.penalty(tuning.hop_penalty) + 1)
+    .min()
+}
+
 // Chooses who gets a departing container's next reading. Blanks and penalties don't count, so any
 // neighbor with room will do.
 pub fn Neighbors.roomiest(self, capacity: u32) -> Neighbor? {

@@ -1,7 +1,7 @@
 // The simulated network. It plays a scenario a second at a time, and carries frames between the
 // nodes, which never see the yard or each other's state.
 import random
-import ./frames { NodeId, Reading, ReadingId, Seconds, Transfer }
+import ./frames { BlankCount, NodeId, Reading, ReadingId, Seconds, Transfer }
 import ./nodes { Nodes }
 import ./scenario { Action, Interference, Scenario }
 import ./yard { Link, Spot, Yard }
@@ -23,6 +23,7 @@ pub type Network {
   pub readonly congestion: List<Congestion>,
   pub readonly transfers_sent: Size = 0,
   pub readonly acks_lost: Size = 0,
+  pub readonly blanks_made: BlankCount = 0,
   seed: Int,
   air: random.Rng,
   events_done: Size = 0,
@@ -199,7 +200,11 @@ fn Network.send_transfers(edit self) {
   var transfers = List<Transfer>()
   for id in @present {
     if @is_down(id) { continue }
-    if @nodes.offer(id, @now) is some(transfer) { transfers.push(transfer) }
+    match @nodes.take_turn(id, @now) {
+      :send_reading(transfer) => transfers.push(transfer)
+      :make_blanks(count) => @blanks_made += count
+      :wait => {}
+    }
   }
 
   @transfers_sent += transfers.size

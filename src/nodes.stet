@@ -8,7 +8,7 @@
 import ./frames { Ack, Advert, Beacon, NodeId, Reading, ReadingId, Seconds, Ticket, Transfer }
 import ./gateway { Gateway }
 import ./ledger { Delivery, Ledger }
-import ./radio { Radio }
+import ./radio { Radio, Turn }
 import ./tuning { Tuning }
 
 // A plain box's device is absent, and so is that of anything that's yet to arrive.
@@ -196,17 +196,18 @@ pub fn Nodes.deliver_beacon(edit self, beacon: Beacon, to: NodeId, now: Seconds)
   if edit @devices[to] is :radio(listener) { listener.hear(beacon, now) }
 }
 
-pub fn Nodes.offer(edit self, id: NodeId, now: Seconds) -> Transfer? {
-  claim if result is some(transfer) { @offered.has(transfer) }
+pub fn Nodes.take_turn(edit self, id: NodeId, now: Seconds) -> Turn {
+  claim if result is :send_reading(transfer) { @offered.has(transfer) }
   claim every transfer in old @offered { @offered.has(transfer) }
 
-  :radio(radio) = edit @devices[id] else return none
-  transfer = try radio.offer(now)
+  :radio(radio) = edit @devices[id] else return :wait
+  turn = radio.take_turn(now)
+  :send_reading(transfer) = turn else return turn
   prove every at in 1..radio.queue.size { radio.queue[at].ticket != transfer.ticket }
   prove every at, queued in radio.queue { at == 0 or queued.ticket != transfer.ticket }
   prove is_faithful(transfer, @devices)
   @offered = proof_only(@offered + [transfer])
-  transfer
+  turn
 }
 
 pub fn Nodes.deliver_transfer(edit self, transfer: Transfer, now: Seconds) -> Ack? {

@@ -10,7 +10,8 @@ fn two_radios() -> Nodes {
 
 fn Nodes.must_offer(edit self, from: NodeId, to: NodeId) -> Transfer {
   @deliver_beacon(@beacon(to, 0) else panic("a beacon is due"), from, 0)
-  @offer(from, 0) else panic("a transfer is due")
+  :send_reading(transfer) = @take_turn(from, 0) else panic("a transfer is due")
+  transfer
 }
 
 fn Nodes.complete(edit self, transfer: Transfer) {

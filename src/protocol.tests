@@ -41,7 +41,7 @@ fn World.transmit(edit self, now: Seconds, with_gateways: Bool) {
       }
     }
 
-    if radio.offer(now) is some(transfer) { @in_flight.push(:transfer(transfer)) }
+    if radio.take_turn(now) is :send_reading(transfer) { @in_flight.push(:transfer(transfer)) }
   }
 
   if not with_gateways { return }

@@ -1,12 +1,17 @@
 // The rules that each container's radio follows. A radio sees only the frames that reach it and
 // the time, and answers with the frames to send.
-import ./frames { Ack, Advert, Beacon, NodeId, Reading, ReadingId, Seconds, Ticket, Transfer }
+import ./frames {
+  Ack, Advert, Beacon, BlankCount, NodeId, Reading, ReadingId, Seconds, Ticket, Transfer,
+}
 import ./neighbors {
   Neighbor, Neighbors, beacon_period, has_room, is_recorded, is_roomiest, is_steepest, qualifies,
 }
 import ./tuning { Tuning }
 
 pub data Queued { ticket: Ticket, reading: Reading }
+
+// What a radio does with its turn.
+pub type Turn = send_reading(Transfer) | make_blanks(BlankCount) | wait
 
 data SentBeacon {
   beacon: Beacon,
@@ -18,6 +23,8 @@ pub type Radio {
   pub readonly id: NodeId,
   pub readonly tuning: Tuning,
   pub readonly queue: Deque<Queued> = Deque(),  // The reading that has waited longest is first.
+  pub readonly blanks: BlankCount = 0,
+  stuck_turns: u32 = 0,  // Since it last sent a reading, made blanks or was moved.
   pub readonly neighbors: Neighbors = Neighbors.new(),
   pub readonly is_leaving: Bool = false,
   pub readonly next_ticket: Ticket = 0,
@@ -80,7 +87,7 @@ pub fn Radio.new(id: NodeId, tuning: Tuning) -> Radio {
   Radio { id, tuning }
 }
 
-pub fn Radio.backlog(self) -> u32 { u32(@queue.size) }
+fn Radio.backlog(self) -> i128 { @blanks + @queue.size }
 
 pub fn Radio.is_full(self) -> Bool { @queue.size >= @tuning.capacity }
 
@@ -89,17 +96,25 @@ pub spec fn Radio.holds(self, id: ReadingId) -> Bool {
 }
 
 pub spec fn Radio.is_described_by(self, advert: Advert) -> Bool {
-  advert.from == @id and advert.readings == @queue.size and match advert.role {
-    :relay => not @is_leaving
-    :leaving => @is_leaving
-    :gateway => false
-  }
+  advert.from == @id
+    and advert.readings == @queue.size
+    and advert.blanks == @blanks
+    and match advert.role {
+      :relay => not @is_leaving
+      :leaving => @is_leaving
+      :gateway => false
+    }
 }
 
 fn Radio.advert(self) -> Advert {
   claim @is_described_by(result)
 
-  Advert { from: @id, role: if @is_leaving { :leaving } else { :relay }, readings: @backlog() }
+  Advert {
+    from: @id,
+    role: if @is_leaving { :leaving } else { :relay },
+    readings: u32(@queue.size),
+    blanks: @blanks,
+  }
 }
 
 // Says that `after` is `before` with `reading` added at the back.
@@ -192,20 +207,24 @@ pub fn Radio.note_switched_off(edit self) {
   @neighbors.note_switched_off()
 }
 
-// After a move, nothing that the radio learned of its links still holds. It won't blame a new link
-// for a transfer that went unanswered on an old one.
+// After a move, nothing that the radio learned of its links or of the slope still holds. It won't
+// blame a new link for a transfer that went unanswered on an old one.
 pub fn Radio.note_moved(edit self) {
   claim @neighbors.known.is_empty() and @queue == old @queue
+  claim @blanks == 0 and @stuck_turns == 0
 
   @neighbors = Neighbors.new()
   @awaited = none
+  @blanks = 0
+  @stuck_turns = 0
 }
 
 // From now on, the radio refuses readings and hands off the ones that it has.
 pub fn Radio.prepare_to_leave(edit self) {
-  claim @is_leaving and @queue == old @queue
+  claim @is_leaving and @queue == old @queue and @blanks == 0
 
   @is_leaving = true
+  @blanks = 0
 }
 
 fn Radio.next_hop(self) -> Neighbor? {
@@ -215,7 +234,7 @@ fn Radio.next_hop(self) -> Neighbor? {
 
 // Returns this second's transfer, if there's one to make. The reading stays in the queue until it's
 // acknowledged. A retry is a new decision, so it may go to another neighbor.
-pub fn Radio.offer(edit self, now: Seconds) -> Transfer? {
+fn Radio.offer(edit self, now: Seconds) -> Transfer? {
   claim @queue == old @queue
   claim if result is some(sent) {
     @queue.first() == Queued { ticket: sent.ticket, reading: sent.reading }
@@ -263,6 +282,29 @@ pub fn Radio.offer(edit self, now: Seconds) -> Transfer? {
 
   @awaited = transfer
   transfer
+}
+
+// Called on a turn when the radio has a reading that no neighbor qualifies for.
+fn Radio.wait_or_make_blanks(edit self) -> Turn {
+  patience = @tuning.patience else return :wait
+  needed = @neighbors.backlog_needed(@tuning) else return :wait
+  @stuck_turns += 1
+  if @stuck_turns < patience { return :wait }
+
+  made = BlankCount(needed - @backlog())
+  @blanks += made
+  @stuck_turns = 0
+  :make_blanks(made)
+}
+
+// A radio that's switched on has one turn each second.
+pub fn Radio.take_turn(edit self, now: Seconds) -> Turn {
+  if @offer(now) is some(transfer) {
+    @stuck_turns = 0
+    return :send_reading(transfer)
+  }
+
+  if @queue.is_empty() { :wait } else { @wait_or_make_blanks() }
 }
 
 // Says whether this radio has already accepted this very transfer.

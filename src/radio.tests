@@ -1,4 +1,4 @@
-import ./frames { ReadingId }
+import ./frames { ReadingId, Role }
 
 fn reading(taken_at: Seconds) -> Reading {
   Reading { id: ReadingId { origin: 0, taken_at }, tenths_celsius: -180 }
@@ -195,4 +195,112 @@ test "a moved radio still knows a retry, and its neighbors still take its beacon
 
   sender.listen_to(edit receiver, now: 1)
   expect sender.neighbors.known.map(each => each.heard_at) == [1]
+}
+
+// Returns radio 0, which holds these readings, and makes blanks on its third stuck turn.
+fn patient_radio(times: [Seconds], hop_penalty: u32 = 1) -> Radio {
+  var radio = Radio.new(0, Tuning { capacity: 4, hop_penalty, patience: 3 })
+  for time in times { expect radio.store(reading(time)) }
+  radio
+}
+
+// Hears the next beacon of node 1, which is the radio's only neighbor.
+fn Radio.hear_of(edit self, readings: u32, blanks: BlankCount = 0, role: Role = :relay) {
+  number = @neighbors.known.first().map(known => known.last_beacon + 1) else 0
+  @hear(Beacon { advert: Advert { from: 1, role, readings, blanks }, number }, 0)
+}
+
+fn Radio.turns(edit self, count: Size) -> List<Turn> { List.filled_by(count, _ => @take_turn(0)) }
+
+test "a radio that runs out of patience makes just enough blanks, and sends on its next turn" {
+  var radio = patient_radio([1])
+  radio.hear_of(readings: 2, blanks: 5)
+  expect radio.turns(3) == [:wait, :wait, :make_blanks(8)]
+  expect radio.take_turn(0) is :send_reading(_) and radio.blanks == 8
+}
+
+test "blanks are made for the neighbor with room that needs fewest, counting its penalty" {
+  var radio = patient_radio([1])
+  for (from, role, readings, blanks) in [
+    (1, Role.relay, 4, 0),
+    (2, :leaving, 0, 0),
+    (3, :relay, 0, 6),
+    (4, :relay, 0, 7),
+  ] {
+    advert = Advert { from, role, readings: u32(readings), blanks }
+    radio.hear(Beacon { advert, number: 0 }, 0)
+    if from == 3 { radio.hear(Beacon { advert, number: 30 }, 0) }  // This link loses a lot.
+  }
+
+  expect radio.turns(3)[2] == :make_blanks(8) and radio.must_offer().to == 4
+}
+
+test "a radio makes blanks to get over a weak link to a gateway" {
+  var radio = patient_radio([1])
+  radio.hear_of(readings: 0, role: :gateway)
+  expect radio.turns(3).all(turn => turn is :send_reading(_))  // None of these is answered.
+  expect radio.turns(3) == [:wait, :wait, :make_blanks(1)]
+}
+
+test "a turn with no room in sight isn't stuck, and neither it nor an outage restarts the count" {
+  (readings, role) = each((u32(4), Role.relay), (u32(0), Role.leaving))
+  var radio = patient_radio([1])
+  expect radio.turns(5).all(turn => turn is :wait)
+  radio.hear_of(readings: 0)
+  expect radio.take_turn(0) is :wait
+  radio.hear_of(readings, role: role)
+  expect radio.turns(5).all(turn => turn is :wait)
+  radio.note_switched_off()
+  radio.hear_of(readings: 0)
+  expect radio.turns(2) == [:wait, :make_blanks(1)]
+}
+
+type Restart = sending | making | moving
+
+test "the count of stuck turns starts again on sending a reading, making blanks or a move" {
+  var radio = patient_radio([1, 2])
+  radio.hear_of(readings: 3)
+  expect radio.turns(2) == [:wait, :wait]
+  match each(Restart.all) {
+    :sending => {
+      radio.hear_of(readings: 0)
+      expect radio.take_turn(0) is :send_reading(_)
+    }
+    :making => expect radio.take_turn(0) is :make_blanks(_)
+    :moving => radio.note_moved()
+  }
+
+  radio.hear_of(readings: 0, blanks: 50)
+  expect radio.turns(3) is [:wait, :wait, :make_blanks(_)]
+}
+
+// Returns a radio with one reading and nine blanks.
+fn radio_with_blanks() -> Radio {
+  var radio = patient_radio([1])
+  radio.hear_of(readings: 0, blanks: 8)
+  expect radio.turns(3)[2] == :make_blanks(9)
+  radio
+}
+
+test "blanks take no room, and are advertised beside the readings" {
+  var radio = radio_with_blanks()
+  expect radio.beacon(0)?.advert == Advert { from: 0, role: :relay, readings: 1, blanks: 9 }
+  expect radio.store(reading(2)) and radio.store(reading(3))
+  ack = radio.must_accept(Transfer { from: 1, to: 0, ticket: 0, reading: reading(4) })
+  expect ack.advert == Advert { from: 0, role: :relay, readings: 4, blanks: 9 }
+}
+
+test "a radio keeps its blanks while it's off, and drops them when it's moved or gets notice" {
+  var radio = radio_with_blanks()
+  radio.note_switched_off()
+  expect radio.blanks == 9
+  if each(true, false) { radio.note_moved() } else { radio.prepare_to_leave() }
+  expect radio.blanks == 0 and radio.times() == [1]
+}
+
+test "blanks can outnumber an Int" {
+  var radio = patient_radio([1], hop_penalty: u32.max_value())
+  radio.hear_of(readings: 0, blanks: Int.max_value())
+  expect radio.turns(4)[3] is :send_reading(_)
+  expect radio.blanks == i128(Int.max_value()) + u32.max_value()
 }

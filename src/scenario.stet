@@ -2,7 +2,7 @@
 // format. Each line is checked against those above it, so a scenario that parses can be run.
 import ./frames { NodeId, Seconds }
 import ./yard { Spot }
-import ./tuning { Tuning }
+import ./tuning { Positive, Tuning }
 
 pub type Kind = reefer | box | gateway
 
@@ -23,8 +23,6 @@ pub type Action =
   | interfere(Interference)
 
 pub data Event { at: Seconds, action: Action }
-
-pub type Positive = u32 where it >= 1
 
 pub type Scenario {
   pub readonly length: Positive = 3600,  // in seconds
@@ -74,6 +72,7 @@ fn Parser.read_line(edit self, words: [Str]) {
     ["interval", time] => @scenario.interval = above_zero(parse_time(time))
     ["capacity", count] => @scenario.tuning.capacity = above_zero(parse_number(count))
     ["penalty", count] => @scenario.tuning.hop_penalty = parse_number(count)
+    ["patience", time] => @scenario.tuning.patience = above_zero(parse_time(time))
     else => @read_event(words)
   }
 }
@@ -127,6 +126,7 @@ const forms: List<Text> = [
   "interval TIME",
   "capacity COUNT",
   "penalty COUNT",
+  "patience TIME",
   "at TIME EVENT",
   "gateway NAME X,Y tier COUNT",
   "reefers X,Y NAME...",

@@ -34,6 +34,11 @@ test "an empty scenario has the default settings" {
   expect scenario.tuning == Tuning { capacity: 16, hop_penalty: 1 }
 }
 
+test "patience is a time, and there's none unless it's given" {
+  expect parse("patience 9s\npatience 2m").tuning.patience == 120
+  expect parse("").tuning.patience is none
+}
+
 // Puts these lines after two good ones, and returns the complaint.
 fn mistake_in(lines: Str) -> Text {
   _ = parse("gateway G 0,0 tier 1\nreefers 1,0 A\n{lines}") catch e {
@@ -51,6 +56,8 @@ test mistake_in {
   "at 5s run 1h"                             => "3: expected a line like `run TIME`"
   "capacity 0"                               => "3: this can't be 0"
   "interval 0s"                              => "3: this can't be 0"
+  "patience 0s"                              => "3: this can't be 0"
+  "at 5s patience 9s"                        => "3: expected a line like `patience TIME`"
   "penalty -1"                               => "3: expected a whole number below 2^32, not -1"
   "move A to 2"                              => "3: expected a spot like 3,1, not 2"
   "move A to 0,0"                            => "3: a gateway stands at 0,0"
