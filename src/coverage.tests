@@ -25,8 +25,12 @@ test stalest_of {
   [(15, 15), (29, 50)] => 15
 }
 
-test "in any yard, each reefer's figures match a count made second by second" (seed: Int) {
-  network = play(parse(random_scenario(seed) + "at 170s reefers 1,0 Late"), seed).network
+test "in any yard, each reefer's figures match a count made second by second" (
+  seed: Int,
+  has_patience: Bool,
+) {
+  network =
+    play(parse(random_scenario(seed, has_patience) + "at 170s reefers 1,0 Late"), seed).network
   var expected = List<Coverage>()
   for arrival in network.scenario.events {
     :arrive(id, _) = arrival.action else continue

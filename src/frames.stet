@@ -34,5 +34,8 @@ pub type Ticket = Size
 
 pub data Transfer { from: NodeId, to: NodeId, ticket: Ticket, reading: Reading }
 
+// Carries one blank, which its sender has already given up. It isn't acknowledged.
+pub data Blank { from: NodeId, to: NodeId }
+
 // Tells the sender of a transfer that it may let go of its copy.
 pub data Ack { advert: Advert, to: NodeId, ticket: Ticket }

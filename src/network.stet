@@ -1,12 +1,15 @@
 // The simulated network. It plays a scenario a second at a time, and carries frames between the
 // nodes, which never see the yard or each other's state.
 import random
-import ./frames { BlankCount, NodeId, Reading, ReadingId, Seconds, Transfer }
+import ./frames { Blank, BlankCount, NodeId, Reading, ReadingId, Seconds, Transfer }
 import ./nodes { Nodes }
 import ./scenario { Action, Interference, Scenario }
 import ./yard { Link, Spot, Yard }
 
 type Sensor { rng: random.Rng, next_reading_at: Seconds }
+
+// A frame that a radio has sent on its turn.
+type Parcel = reading(Transfer) | blank(Blank)
 
 // What an observer saw of one radio's queue.
 pub data Congestion {
@@ -24,6 +27,7 @@ pub type Network {
   pub readonly transfers_sent: Size = 0,
   pub readonly acks_lost: Size = 0,
   pub readonly blanks_made: BlankCount = 0,
+  pub readonly blanks_sent: Size = 0,
   seed: Int,
   air: random.Rng,
   events_done: Size = 0,
@@ -197,19 +201,24 @@ fn Network.send_beacons(edit self) {
 
 // All the radios decide before any transfer lands, so several can go for one free place.
 fn Network.send_transfers(edit self) {
-  var transfers = List<Transfer>()
+  var parcels = List<Parcel>()
   for id in @present {
     if @is_down(id) { continue }
     match @nodes.take_turn(id, @now) {
-      :send_reading(transfer) => transfers.push(transfer)
+      :send_reading(transfer) => parcels.push(:reading(transfer))
+      :send_blank(blank) => parcels.push(:blank(blank))
       :make_blanks(count) => @blanks_made += count
       :wait => {}
     }
   }
 
-  @transfers_sent += transfers.size
-  @air.shuffle(edit transfers)
-  for transfer in transfers { @carry(transfer) }
+  @air.shuffle(edit parcels)
+  for parcel in parcels {
+    match parcel {
+      :reading(transfer) => @carry(transfer)
+      :blank(blank) => @carry_blank(blank)
+    }
+  }
 }
 
 // Takes a transfer to its addressee and brings back the acknowledgment, unless either is lost.
@@ -218,6 +227,7 @@ fn Network.carry(edit self, transfer: Transfer) {
 
   claim @nodes.offered == old @nodes.offered
 
+  @transfers_sent += 1
   if not @reaches(transfer.from, transfer.to, is_ack: false) { return }
   if @is_full(transfer.to) { @congestion[transfer.to].refusals += 1 }
   ack = @nodes.deliver_transfer(transfer, @now) else return
@@ -227,6 +237,11 @@ fn Network.carry(edit self, transfer: Transfer) {
   } else {
     @acks_lost += 1
   }
+}
+
+fn Network.carry_blank(edit self, blank: Blank) {
+  @blanks_sent += 1
+  if @reaches(blank.from, blank.to, is_ack: false) { @nodes.deliver_blank(blank) }
 }
 
 fn Network.count_full_radios(edit self) {

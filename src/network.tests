@@ -1,4 +1,5 @@
 import ./geometry { is_in_sight }
+import ./random_yards { random_scenario }
 import ./scenario { parse }
 
 fn played(text: Str, seed: Int = 1) -> Network {
@@ -372,4 +373,37 @@ test "radios that pass readings to and fro for hours still have room for them al
   )
   expect network.congestion.sum(radio => radio.skipped) == 0
   expect Set.of(network.nodes.queued()).size == 48
+}
+
+fn Network.blanks(self) -> List<i128> {
+  @nodes.devices.map(device => if device is :radio(radio) { i128(radio.blanks) } else { 0 })
+}
+
+const row = "gateway G 0,0 tier 1\nreefers 1,0 A\nreefers 2,0 B\nreefers 3,0 C\n"
+
+test "with patience the slope along a row is of blanks, and the same readings are taken" {
+  network = played("run 30m\npatience 2s\n{row}")
+  expect network.nodes.ledger.deliveries.size == 90 and network.blanks() == [0, 0, 1, 2]
+  expect network.nodes.stored == played("run 30m\n{row}").nodes.stored
+}
+
+test "blanks get readings over even the greatest penalty" {
+  network = played("run 30m\npatience 2s\npenalty 4294967295\n{row}")
+  expect network.nodes.ledger.deliveries.size == 90 and network.blanks()[3] > u32.max_value()
+}
+
+test "without patience, no blank is ever made or sent" (seed: Int) {
+  network = played(random_scenario(seed, has_patience: false), seed)
+  expect network.blanks_made == 0 and network.blanks_sent == 0
+}
+
+test "a blank is lost to noise, an outage or steel, but not with the acknowledgments" {
+  (fault, arrived) =
+    each(("lose-acks 100% for 1s", 1), ("noise 100% for 1s", 0), ("outage B for 1s", 0))
+  var network = Network.new(parse("patience 1s\n{row}{fault}"), 1)
+  network.apply_events()
+  for to in [0, 2, 3] { network.carry_blank(Blank { from: 1, to }) }
+
+  // G discards its blank, and C's would have to pass through B.
+  expect network.blanks() == [0, 0, arrived, 0] and network.blanks_sent == 3
 }

@@ -5,7 +5,9 @@
 // No reading vanishes, because some copy of it hasn't been acknowledged, and so can't be let go of.
 // A radio acknowledges a new transfer only once it holds the reading under a ticket that it has
 // never sent, and a gateway once the reading is listed.
-import ./frames { Ack, Advert, Beacon, NodeId, Reading, ReadingId, Seconds, Ticket, Transfer }
+import ./frames {
+  Ack, Advert, Beacon, Blank, NodeId, Reading, ReadingId, Seconds, Ticket, Transfer,
+}
 import ./gateway { Gateway }
 import ./ledger { Delivery, Ledger }
 import ./radio { Radio, Turn }
@@ -258,6 +260,11 @@ pub fn Nodes.deliver_ack(edit self, ack: Ack, now: Seconds) {
   proved require @advertised.has(ack.advert)
 
   if edit @devices[ack.to] is :radio(sender) { sender.hear_ack(ack, now) }
+}
+
+// A gateway discards a blank.
+pub fn Nodes.deliver_blank(edit self, blank: Blank) {
+  if edit @devices[blank.to] is :radio(radio) { radio.receive_blank() }
 }
 
 pub fn Nodes.note_switched_off(edit self, id: NodeId) {

@@ -58,8 +58,8 @@ test "a reading whose copies leave on two containers is put down to the later on
     == [from_a[1..], from_a[..1]]
 }
 
-test "in any yard, each reading ends up in exactly one place" (seed: Int) {
-  outcome = play(parse(random_scenario(seed)), seed)
+test "in any yard, each reading ends up in exactly one place" (seed: Int, has_patience: Bool) {
+  outcome = play(parse(random_scenario(seed, has_patience)), seed)
   delivered = outcome.network.nodes.ledger.deliveries.map(delivery => delivery.reading.id)
   accounted = delivered + outcome.still_queued + outcome.left_with.flat_map(ids => ids)
   expect accounted.size == outcome.network.nodes.stored.size

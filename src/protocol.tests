@@ -1,7 +1,7 @@
 // Runs the nodes' rules on a network far worse than the yard's. Any frame may be lost, repeated,
 // or held back and delivered out of order, while every node has transfers under way.
 import random
-import ./frames { Ack, Beacon, NodeId, Reading, ReadingId, Seconds, Transfer }
+import ./frames { Ack, Beacon, Blank, NodeId, Reading, ReadingId, Seconds, Transfer }
 import ./gateway { Gateway }
 import ./ledger { Ledger }
 import ./radio { Radio }
@@ -10,7 +10,7 @@ import ./tuning { Tuning }
 const radio_count = 4
 const gateway_count = 2
 
-type Frame = beacon(NodeId, Beacon) | transfer(Transfer) | ack(Ack)
+type Frame = beacon(NodeId, Beacon) | transfer(Transfer) | ack(Ack) | blank(Blank)
 
 type World {
   radios: List<Radio>,
@@ -18,6 +18,7 @@ type World {
   ledger: Ledger = Ledger.new(),
   in_flight: List<Frame> = [],
   stored: List<Reading> = [],
+  blanks_delivered: Size = 0,
 }
 
 fn World.new(tuning: Tuning) -> World {
@@ -41,7 +42,11 @@ fn World.transmit(edit self, now: Seconds, with_gateways: Bool) {
       }
     }
 
-    if radio.take_turn(now) is :send_reading(transfer) { @in_flight.push(:transfer(transfer)) }
+    match radio.take_turn(now) {
+      :send_reading(transfer) => @in_flight.push(:transfer(transfer))
+      :send_blank(blank) => @in_flight.push(:blank(blank))
+      :make_blanks(_) | :wait => {}
+    }
   }
 
   if not with_gateways { return }
@@ -52,6 +57,10 @@ fn World.deliver(edit self, frame: Frame, now: Seconds) {
   match frame {
     :beacon(to, beacon) => @radios[to].hear(beacon, now)
     :ack(ack) => @radios[ack.to].hear_ack(ack, now)
+    :blank(blank) => if blank.to < radio_count {
+      @radios[blank.to].receive_blank()
+      @blanks_delivered += 1
+    }
     :transfer(transfer) if transfer.to >= radio_count => {
       ack = @gateways[transfer.to - radio_count].receive(transfer, now, edit @ledger)
       @in_flight.push(:ack(ack))
@@ -62,9 +71,14 @@ fn World.deliver(edit self, frame: Frame, now: Seconds) {
   }
 }
 
-fn World.run_badly(edit self, edit rng: random.Rng, seconds: Seconds) {
+// The chance of a new reading in each second. Only in a quiet world do queues empty, so that radios
+// pass blanks on.
+const busy = 0.6
+const quiet = 0.05
+
+fn World.run_badly(edit self, edit rng: random.Rng, seconds: Seconds, load: F64 = busy) {
   for now in 0..seconds {
-    if rng.chance(0.6) { @measure(rng.below(radio_count), now) }
+    if rng.chance(load) { @measure(rng.below(radio_count), now) }
     if rng.chance(0.005) { @radios[rng.below(radio_count)].prepare_to_leave() }
     if rng.chance(0.02) { @radios[rng.below(radio_count)].note_moved() }
     @transmit(now, with_gateways: now >= seconds / 2)  // Until then, readings go to and fro.
@@ -90,14 +104,17 @@ fn World.surviving(self) -> Set<Reading> {
 
 type Capacity = u32 where 1 <= it <= 6
 type HopPenalty = u32 where it <= 2
+type Patience = u32 where 1 <= it <= 5
 
 test "no reading vanishes, changes, or is held or listed twice, whatever happens to the frames" (
   seed: Int,
   capacity: Capacity,
   hop_penalty: HopPenalty,
+  patience: Patience,
 ) {
-  var world = World.new(Tuning { capacity, hop_penalty }), rng = random.new(seed)
-  world.run_badly(edit rng, seconds: 100)
+  tuning = each(Tuning { capacity, hop_penalty }, Tuning { capacity, hop_penalty, patience })
+  var world = World.new(tuning), rng = random.new(seed)
+  world.run_badly(edit rng, seconds: 100, load: each(busy, quiet))
   listed = world.ledger.deliveries.map(delivery => delivery.reading.id)
   expect Set.of(listed).size == listed.size
 }
@@ -106,4 +123,10 @@ test "that network is bad enough to make copies, and readings still get through"
   var world = World.new(Tuning { capacity: 6, hop_penalty: 0 }), rng = random.new(1)
   world.run_badly(edit rng, seconds: 300)
   expect world.ledger.copies_dropped > 0 and world.ledger.deliveries.size >= 20
+}
+
+test "with patience, blanks cross that network too" {
+  var world = World.new(Tuning { capacity: 6, hop_penalty: 2, patience: 1 }), rng = random.new(1)
+  world.run_badly(edit rng, seconds: 300, load: quiet)
+  expect world.blanks_delivered > 0
 }

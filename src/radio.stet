@@ -1,7 +1,7 @@
 // The rules that each container's radio follows. A radio sees only the frames that reach it and
 // the time, and answers with the frames to send.
 import ./frames {
-  Ack, Advert, Beacon, BlankCount, NodeId, Reading, ReadingId, Seconds, Ticket, Transfer,
+  Ack, Advert, Beacon, Blank, BlankCount, NodeId, Reading, ReadingId, Seconds, Ticket, Transfer,
 }
 import ./neighbors {
   Neighbor, Neighbors, beacon_period, has_room, is_recorded, is_roomiest, is_steepest, qualifies,
@@ -11,7 +11,7 @@ import ./tuning { Tuning }
 pub data Queued { ticket: Ticket, reading: Reading }
 
 // What a radio does with its turn.
-pub type Turn = send_reading(Transfer) | make_blanks(BlankCount) | wait
+pub type Turn = send_reading(Transfer) | send_blank(Blank) | make_blanks(BlankCount) | wait
 
 data SentBeacon {
   beacon: Beacon,
@@ -297,6 +297,14 @@ fn Radio.wait_or_make_blanks(edit self) -> Turn {
   :make_blanks(made)
 }
 
+// Called on a turn when the radio has no reading.
+fn Radio.pass_blank(edit self) -> Turn {
+  if @blanks == 0 { return :wait }
+  chosen = @neighbors.steepest(:blank, @backlog(), @tuning) else return :wait
+  @blanks -= 1
+  :send_blank(Blank { from: @id, to: chosen.advert.from })
+}
+
 // A radio that's switched on has one turn each second.
 pub fn Radio.take_turn(edit self, now: Seconds) -> Turn {
   if @offer(now) is some(transfer) {
@@ -304,7 +312,11 @@ pub fn Radio.take_turn(edit self, now: Seconds) -> Turn {
     return :send_reading(transfer)
   }
 
-  if @queue.is_empty() { :wait } else { @wait_or_make_blanks() }
+  if @queue.is_empty() { @pass_blank() } else { @wait_or_make_blanks() }
+}
+
+pub fn Radio.receive_blank(edit self) {
+  if not @is_leaving { @blanks += 1 }
 }
 
 // Says whether this radio has already accepted this very transfer.

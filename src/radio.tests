@@ -304,3 +304,38 @@ test "blanks can outnumber an Int" {
   expect radio.turns(4)[3] is :send_reading(_)
   expect radio.blanks == i128(Int.max_value()) + u32.max_value()
 }
+
+test "a radio with no reading gives up a blank each turn, and its records stay as they were" {
+  var radio = patient_radio([])
+  radio.hear_of(readings: 4)
+  records = radio.neighbors.known
+  for _ in 0..7 { radio.receive_blank() }
+  sent = Turn.send_blank(Blank { from: 0, to: 1 })
+  expect radio.turns(6) == [sent, sent, :wait, :wait, :wait, :wait]
+  expect radio.blanks == 5 and radio.neighbors.known == records
+}
+
+test "a radio that holds a reading passes on no blank, even if the reading can't go" {
+  var radio = radio_with_blanks()
+  radio.hear_of(readings: 4)
+  expect radio.turns(5).all(turn => turn is :wait)
+}
+
+test "a full radio takes a blank, which calls for a beacon, and a departing radio discards one" {
+  var radio = patient_radio([1, 2, 3, 4])
+  expect radio.beacon(0) is not none
+  radio.receive_blank()
+  expect radio.beacon(1)?.advert == Advert { from: 0, role: :relay, readings: 4, blanks: 1 }
+  radio.prepare_to_leave()
+  radio.receive_blank()
+  expect radio.blanks == 0
+}
+
+test "a reading in place of a blank calls for a beacon, though the backlog is the same" {
+  var radio = patient_radio([])
+  radio.hear_of(readings: 0, role: :gateway)
+  radio.receive_blank()
+  expect radio.beacon(0) is not none
+  expect radio.take_turn(0) is :send_blank(_) and radio.store(reading(1))
+  expect radio.beacon(1) is not none
+}

@@ -1,7 +1,7 @@
 import random
 
 // Writes a crowded yard with two gateways, in which something happens every 15 seconds.
-pub fn random_scenario(seed: Int) -> Text {
+pub fn random_scenario(seed: Int, has_patience: Bool) -> Text {
   var rng = random.new(seed)
   var text = "run 3m\ninterval {rng.between(1, 20)}s\ncapacity {rng.between(1, 8)}\n"
   text += "penalty {rng.below(3)}\ngateway G 0,0 tier 2\ngateway H 6,2 tier 1\n"
@@ -23,5 +23,5 @@ pub fn random_scenario(seed: Int) -> Text {
     text += "at {step * 15}s {event}\n"
   }
 
-  text
+  if has_patience { "patience {rng.between(1, 10)}s\n{text}" } else { text }
 }
