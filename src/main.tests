@@ -108,6 +108,35 @@ test "--containers has a row for each reefer, even one that left or was never he
   })
 }
 
+test "with patience, --containers shows that a whole row is heard" with scenarios {
+  input = """
+    run 1h
+    interval 15m
+    capacity 2
+    patience 10s
+    gateway G 0,0 tier 1
+    reefers 1,0 R1
+    reefers 2,0 R2
+    reefers 3,0 R3
+    reefers 4,0 R4
+    reefers 5,0 R5
+    reefers 6,0 R6
+    """
+  stdout = """
+    container,taken,delivered,stalest_s
+    R1,4,4,900
+    R2,4,4,901
+    R3,4,4,903
+    R4,4,4,903
+    R5,4,4,904
+    R6,4,4,925
+
+    """
+  with_tool(() => {
+    expect run_command("--seed 1 --containers", input) == CommandResult { stdout }
+  })
+}
+
 test "--containers with --readings is a bad option, whatever the scenario" with scenarios {
   with_tool(() => {
     expect run_command("--containers --readings", input: each(small, "fly A")) == CommandResult {

@@ -75,16 +75,18 @@ fn delays(outcome: Outcome) -> Text {
 
 fn traffic(outcome: Outcome) -> Text {
   network = outcome.network
-  section(
-    "Traffic",
-    [:left, :right],
-    [
-      ["transfers sent", "{network.transfers_sent}"],
-      ["refused by full radios", "{network.congestion.sum(radio => radio.refusals)}"],
-      ["acknowledgments lost", "{network.acks_lost}"],
-      ["copies dropped at gateways", "{network.nodes.ledger.copies_dropped}"],
-    ],
-  )
+  var rows: List<List<Text>> = [
+    ["transfers sent", "{network.transfers_sent}"],
+    ["refused by full radios", "{network.congestion.sum(radio => radio.refusals)}"],
+    ["acknowledgments lost", "{network.acks_lost}"],
+    ["copies dropped at gateways", "{network.nodes.ledger.copies_dropped}"],
+  ]
+  if network.scenario.tuning.patience is not none {
+    rows.push(["blanks made", "{network.blanks_made}"])
+    rows.push(["blanks sent", "{network.blanks_sent}"])
+  }
+
+  section("Traffic", [:left, :right], rows)
 }
 
 fn timeline(outcome: Outcome) -> Text {

@@ -1,4 +1,4 @@
-// The owner's yards, each with the whole report that it has to give for every seed.
+// The owner's yards, each with the whole report that it has to give.
 import ./outcome { play }
 import ./report { summary }
 import ./scenario { parse }
@@ -335,6 +335,329 @@ test "names that only look like `at` or a time are legal" (seed: Int) {
     Most congested radios
       radio  peak queue  full for  refused  no room for own
       at1             1        0s        0                0
+
+    Departures
+      none
+
+    Readings that left undelivered
+      none
+
+    """
+}
+
+test "one blank lets readings past a radio with room for one" {
+  yard = """
+    run 1m
+    interval 20s
+    capacity 1
+    patience 3s
+    gateway G 0,0 tier 1
+    reefers 1,0 R1
+    reefers 2,0 R2
+    """
+  expect report_of(yard, seed: 1) == """
+    Readings
+      taken                 6
+      delivered             6
+      still queued          0
+      left undelivered      0
+      no room in own radio  0
+
+    Delays
+      median               0s
+      95th percentile      5s
+      longest              5s
+      oldest still queued   -
+
+    Traffic
+      transfers sent              9
+      refused by full radios      0
+      acknowledgments lost        0
+      copies dropped at gateways  0
+      blanks made                 1
+      blanks sent                 0
+
+    Timeline
+      from  delivered  median delay  queued at end
+        0s          0             -              0
+        5s          1            0s              1
+       10s          1            5s              0
+       15s          0             -              0
+       20s          0             -              0
+       25s          2            0s              0
+       30s          0             -              0
+       35s          0             -              0
+       40s          0             -              0
+       45s          2            0s              0
+       50s          0             -              0
+       55s          0             -              0
+
+    Most congested radios
+      radio  peak queue  full for  refused  no room for own
+      R2              1        4s        0                0
+      R1              1        3s        0                0
+
+    Departures
+      none
+
+    Readings that left undelivered
+      none
+
+    """
+}
+
+test "blanks don't push readings at full neighbors" {
+  yard = """
+    run 30s
+    interval 1s
+    patience 2s
+    gateway G 0,0 tier 1
+    reefers 1,0 R1
+    reefers 2,0 R2
+    reefers 3,0 R3
+    """
+  expect report_of(yard, seed: 1) == """
+    Readings
+      taken                 90
+      delivered             30
+      still queued          47
+      left undelivered       0
+      no room in own radio  13
+
+    Delays
+      median                7s
+      95th percentile      19s
+      longest              27s
+      oldest still queued  27s
+
+    Traffic
+      transfers sent              53
+      refused by full radios       0
+      acknowledgments lost         0
+      copies dropped at gateways   0
+      blanks made                  5
+      blanks sent                  0
+
+    Timeline
+      from  delivered  median delay  queued at end
+        0s          3            0s              6
+        3s          3            3s             12
+        6s          3            3s             18
+        9s          3            4s             24
+       12s          3            5s             30
+       15s          3           11s             36
+       18s          3            8s             42
+       21s          3            9s             47
+       24s          3           10s             47
+       27s          3           19s             47
+
+    Most congested radios
+      radio  peak queue  full for  refused  no room for own
+      R2             16        8s        0                7
+      R3             16        7s        0                6
+      R1             16        0s        0                0
+
+    Departures
+      none
+
+    Readings that left undelivered
+      none
+
+    """
+}
+
+test "a row with patience, a high penalty and two outages" {
+  yard = """
+    run 30s
+    interval 7s
+    capacity 1
+    penalty 3
+    patience 5s
+    gateway G 0,0 tier 1
+    reefers 1,0 R1
+    reefers 2,0 R2
+    reefers 3,0 R3
+    reefers 4,0 R4
+    at 16s outage R4 for 1s
+    at 28s outage R2 for 10s
+    """
+  expect report_of(yard, seed: 1) == """
+    Readings
+      taken                 16
+      delivered              8
+      still queued           1
+      left undelivered       0
+      no room in own radio   7
+
+    Delays
+      median                2s
+      95th percentile      12s
+      longest              12s
+      oldest still queued  24s
+
+    Traffic
+      transfers sent              21
+      refused by full radios       2
+      acknowledgments lost         0
+      copies dropped at gateways   0
+      blanks made                 18
+      blanks sent                  1
+
+    Timeline
+      from  delivered  median delay  queued at end
+        0s          1            0s              2
+        3s          0             -              2
+        6s          1            7s              3
+        9s          2            0s              2
+       12s          1           12s              1
+       15s          1            1s              2
+       18s          0             -              2
+       21s          1            7s              2
+       24s          1            2s              1
+       27s          0             -              1
+
+    Most congested radios
+      radio  peak queue  full for  refused  no room for own
+      R4              1       22s        0                3
+      R3              1       17s        2                1
+      R2              1       11s        0                1
+      R1              1        6s        0                2
+
+    Departures
+      none
+
+    Readings that left undelivered
+      none
+
+    """
+}
+
+test "a row with patience, total noise, a departure and a move" {
+  yard = """
+    run 1m
+    interval 7s
+    capacity 3
+    patience 1s
+    gateway G 0,0 tier 1
+    reefers 1,0 R1
+    reefers 2,0 R2
+    reefers 3,0 R3
+    reefers 4,0 R4
+    at 17s noise 100% for 10s
+    at 32s depart R4 in 10s
+    at 46s move R2 to 2,0
+    """
+  expect report_of(yard, seed: 1) == """
+    Readings
+      taken                 31
+      delivered             29
+      still queued           1
+      left undelivered       0
+      no room in own radio   1
+
+    Delays
+      median                3s
+      95th percentile      16s
+      longest              17s
+      oldest still queued   2s
+
+    Traffic
+      transfers sent              98
+      refused by full radios       1
+      acknowledgments lost         0
+      copies dropped at gateways   0
+      blanks made                 43
+      blanks sent                 34
+
+    Timeline
+      from  delivered  median delay  queued at end
+        0s          2            0s              1
+        5s          1            7s              4
+       10s          4            3s              1
+       15s          1            1s              3
+       20s          0             -              7
+       25s          2            6s              6
+       30s          5           11s              3
+       35s          5            6s              1
+       40s          2            1s              2
+       45s          2            1s              0
+       50s          3            1s              0
+       55s          2            1s              1
+
+    Most congested radios
+      radio  peak queue  full for  refused  no room for own
+      R2              3        7s        1                1
+      R1              3        0s        0                0
+      R3              3        0s        0                0
+      R4              2        0s        0                0
+
+    Departures
+      container  left at  held  handed off  undelivered
+      R4             42s     1           1            0
+
+    Readings that left undelivered
+      none
+
+    """
+}
+
+test "a row with patience and lost acknowledgments" {
+  yard = """
+    run 1m
+    interval 7s
+    capacity 2
+    patience 2s
+    gateway G 0,0 tier 1
+    reefers 1,0 R1
+    reefers 2,0 R2
+    reefers 3,0 R3
+    at 21s lose-acks 100% for 3s
+    at 26s noise 100% for 1s
+    at 42s lose-acks 100% for 10s
+    at 59s move R2 to 2,0
+    """
+  expect report_of(yard, seed: 1) == """
+    Readings
+      taken                 27
+      delivered             23
+      still queued           1
+      left undelivered       0
+      no room in own radio   3
+
+    Delays
+      median                1s
+      95th percentile      10s
+      longest              11s
+      oldest still queued   2s
+
+    Traffic
+      transfers sent              60
+      refused by full radios       0
+      acknowledgments lost        13
+      copies dropped at gateways   9
+      blanks made                 20
+      blanks sent                 35
+
+    Timeline
+      from  delivered  median delay  queued at end
+        0s          2            0s              1
+        5s          2            1s              2
+       10s          2            1s              0
+       15s          2            0s              1
+       20s          2            1s              3
+       25s          2            2s              1
+       30s          3            1s              0
+       35s          3            1s              0
+       40s          1            0s              4
+       45s          0             -              6
+       50s          1           10s              3
+       55s          3            1s              2
+
+    Most congested radios
+      radio  peak queue  full for  refused  no room for own
+      R2              2       11s        0                1
+      R1              2        8s        0                1
+      R3              2        8s        0                1
 
     Departures
       none
