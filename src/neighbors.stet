@@ -53,6 +53,16 @@ pub fn Neighbor.penalty(self, hop_penalty: u32) -> Int {
 // How far the backlog falls from a radio to this neighbor.
 pub fn Neighbor.drop_from(self, backlog: i128) -> i128 { backlog - @advert.backlog() }
 
+// Says whether the drop exceeds the penalty.
+fn Neighbor.is_below(self, backlog: i128, hop_penalty: u32) -> Bool {
+  // This quick test rules out most neighbors, with no division or wide arithmetic.
+  if Int(@advert.readings) + hop_penalty >= backlog and @advert.role is not :gateway {
+    return false
+  }
+
+  @drop_from(backlog) > @penalty(hop_penalty)
+}
+
 // Says whether this neighbor, going by its record, would take a unit. A blank needs no room.
 fn Neighbor.takes(self, unit: Unit, capacity: u32) -> Bool {
   @advert.role is not :leaving and (unit is :blank or @advert.readings < capacity)
@@ -116,7 +126,11 @@ pub spec fn is_roomiest(chosen: Neighbor, known: [Neighbor], capacity: u32) -> B
   }
 }
 
-pub type Neighbors { pub readonly known: List<Neighbor> = [] }
+pub type Neighbors {
+  pub readonly known: List<Neighbor> = [],
+  all_heard_since: Seconds = 0,  // This saves looking for silent neighbors on most turns.
+}
+  claim every neighbor in @known { neighbor.heard_at >= @all_heard_since }
   // A neighbor has one record, so no earlier backlog can linger beside its latest.
   claim every later in 0..@known.size {
     every earlier in 0..later { @known[earlier].advert.from != @known[later].advert.from }
@@ -167,6 +181,7 @@ pub fn Neighbors.hear(edit self, beacon: Beacon, now: Seconds) {
       heard_at: now,
     })
 
+    @all_heard_since = min(@all_heard_since, now)
     return
   }
 
@@ -178,6 +193,8 @@ pub fn Neighbors.hear(edit self, beacon: Beacon, now: Seconds) {
     last_beacon: beacon.number,
     heard_at: now,
   }
+
+  @all_heard_since = min(@all_heard_since, now)
 }
 
 // An acknowledgment shows that the link works both ways, and brings a fresh backlog.
@@ -195,6 +212,8 @@ pub fn Neighbors.note_ack(edit self, advert: Advert, now: Seconds) {
     quality: after_success(neighbor.quality),
     heard_at: now,
   }
+
+  @all_heard_since = min(@all_heard_since, now)
 }
 
 // A sender can't tell a refusal from a lost frame, so both count against the link.
@@ -223,7 +242,9 @@ pub fn Neighbors.note_switched_off(edit self) {
 pub fn Neighbors.forget_silent(edit self, now: Seconds) {
   claim @known == (old @known).filter(neighbor => now - neighbor.heard_at <= 40)
 
+  if now - @all_heard_since <= max_silence { return }
   @known.retain(neighbor => not neighbor.is_forgotten(now))
+  @all_heard_since = @known.min_by(neighbor => neighbor.heard_at)?.heard_at else now
 }
 
 // Chooses where an ordinary transfer goes, if anywhere.
@@ -238,8 +259,7 @@ pub fn Neighbors.steepest(self, unit: Unit, backlog: i128, tuning: Tuning) -> Ne
 
   @known
     .filter(
-      each => each.takes(unit, tuning.capacity)
-        and each.drop_from(backlog) > each.penalty(tuning.hop_penalty)
+      each => each.is_below(backlog, tuning.hop_penalty) and each.takes(unit, tuning.capacity)
     )
     .max_by(each => each.drop_from(backlog) * each.quality)
 }

@@ -271,8 +271,9 @@ fn Radio.offer(edit self, now: Seconds) -> Transfer? {
   if @awaited.take() is some(unanswered) { @neighbors.note_no_ack(unanswered.to) }
   @neighbors.forget_silent(now)
 
-  oldest = try @queue.first()
+  if @queue.is_empty() { return none }
   chosen = try @next_hop()
+  oldest = @queue[0]
   transfer = Transfer {
     from: @id,
     to: chosen.advert.from,
