@@ -45,15 +45,46 @@ fn histories(network: Network) -> List<History> {
   all
 }
 
+// Says that at this second, one container's news is at least `age` seconds old.
+spec fn is_as_old(age: Int, second: Int, deliveries: [Delivery], arrived_at: Seconds) -> Bool {
+  second - arrived_at >= age and every delivery in deliveries {
+    if delivery.at < second { second - delivery.reading.id.taken_at >= age }
+  }
+}
+
 // Returns the greatest age of one container's news, from its arrival up to and including `until`.
 // News only gets fresher after a delivery, so it's oldest in the second of one, or at the end.
 fn stalest(deliveries: [Delivery], arrived_at: Seconds, until: Seconds) -> Int {
+  require arrived_at <= until and deliveries.map(delivery => delivery.at).is_sorted()
+  require deliveries.all(delivery => delivery.at >= arrived_at)
+
+  claim any second in arrived_at..=until { is_as_old(result, second, deliveries, arrived_at) }
+  claim every second in arrived_at..=until {
+    not is_as_old(result + 1, second, deliveries, arrived_at)
+  }
+
+  prove is_as_old(0, arrived_at, deliveries, arrived_at)
   var dates_from = arrived_at, greatest = 0
-  for delivery in deliveries {
+  for done, delivery in deliveries {
+    invariant dates_from == arrived_at
+      or deliveries[..done].any(each => each.reading.id.taken_at == dates_from)
+    invariant deliveries[..done].all(each => each.reading.id.taken_at <= dates_from)
+    invariant any second in arrived_at..=until {
+      is_as_old(greatest, second, deliveries, arrived_at)
+    }
+
+    invariant if done > 0 {
+      every second in arrived_at..=deliveries[done - 1].at {
+        not is_as_old(greatest + 1, second, deliveries, arrived_at)
+      }
+    }
+
     if delivery.at >= until { break }
+    prove is_as_old(delivery.at - dates_from, delivery.at, deliveries, arrived_at)
     greatest = max(greatest, delivery.at - dates_from)
     dates_from = max(dates_from, delivery.reading.id.taken_at)
   }
 
+  prove is_as_old(until - dates_from, until, deliveries, arrived_at)
   max(greatest, until - dates_from)
 }

@@ -264,6 +264,13 @@ pub fn Nodes.deliver_ack(edit self, ack: Ack, now: Seconds) {
 
 // A gateway discards a blank.
 pub fn Nodes.deliver_blank(edit self, blank: Blank) {
+  claim every id, device in @devices {
+    device.carried() == (old @devices)[id].carried()
+      and device.is_accepting() == (old @devices)[id].is_accepting()
+  }
+
+  claim @offered == old @offered
+
   if edit @devices[blank.to] is :radio(radio) { radio.receive_blank() }
 }
 

@@ -4,7 +4,8 @@ import ./frames {
   Ack, Advert, Beacon, Blank, BlankCount, NodeId, Reading, ReadingId, Seconds, Ticket, Transfer,
 }
 import ./neighbors {
-  Neighbor, Neighbors, beacon_period, has_room, is_recorded, is_roomiest, is_steepest, qualifies,
+  Neighbor, Neighbors, Unit, beacon_period, has_room, is_recorded, is_roomiest, is_steepest,
+  qualifies,
 }
 import ./tuning { Tuning }
 
@@ -67,6 +68,19 @@ pub type Radio {
       @is_leaving and every queued in @queue { (old @queue).has(queued) }
     }
   }
+  claim if @is_leaving { @blanks == 0 }
+  claim every method except [
+    take_turn,
+    wait_or_make_blanks,
+    pass_blank,
+    receive_blank,
+    note_moved,
+    prepare_to_leave,
+  ] { @blanks == old @blanks }
+  claim if @tuning.patience is some(patience) { @stuck_turns < patience }
+  claim every method except [take_turn, wait_or_make_blanks, note_moved] {
+    @stuck_turns == old @stuck_turns
+  }
   // Until the last beacon is superseded, the radio has advertised nothing else.
   claim if @last_beacon is some(last) and not last.is_superseded {
     every advert in @standing_adverts { advert == last.beacon.advert }
@@ -83,6 +97,7 @@ pub type Radio {
 
 pub fn Radio.new(id: NodeId, tuning: Tuning) -> Radio {
   claim result.queue.is_empty() and result.receipts.is_empty()
+  claim result.blanks == 0 and result.stuck_turns == 0
 
   Radio { id, tuning }
 }
@@ -232,42 +247,10 @@ fn Radio.next_hop(self) -> Neighbor? {
   @neighbors.steepest(:reading, @backlog(), @tuning)
 }
 
-// Returns this second's transfer, if there's one to make. The reading stays in the queue until it's
-// acknowledged. A retry is a new decision, so it may go to another neighbor.
+// Brings the records up to date, and returns this second's transfer of a reading, if there's one to
+// make. The reading stays in the queue until it's acknowledged. A retry is a new decision, so it
+// may go to another neighbor.
 fn Radio.offer(edit self, now: Seconds) -> Transfer? {
-  claim @queue == old @queue
-  claim if result is some(sent) {
-    @queue.first() == Queued { ticket: sent.ticket, reading: sent.reading }
-  }
-
-  // Each neighbor that was heard in the last 40 seconds is considered.
-  claim every neighbor in old @neighbors.known {
-    if now - neighbor.heard_at <= 40 { @neighbors.has_on_record(neighbor.advert) }
-  }
-
-  // An ordinary transfer.
-  claim if not @is_leaving {
-    if result is some(sent) {
-      any chosen in @neighbors.known {
-        chosen.advert.from == sent.to
-          and is_steepest(chosen, @neighbors.known, :reading, @backlog(), @tuning)
-      }
-    } else {
-      every other in @neighbors.known { not qualifies(other, :reading, @backlog(), @tuning) }
-    }
-  }
-
-  // A handoff.
-  claim if @is_leaving {
-    if result is some(sent) {
-      any chosen in @neighbors.known {
-        chosen.advert.from == sent.to and is_roomiest(chosen, @neighbors.known, @tuning.capacity)
-      }
-    } else {
-      @queue.size == 0 or every other in @neighbors.known { not has_room(other, @tuning.capacity) }
-    }
-  }
-
   if @awaited.take() is some(unanswered) { @neighbors.note_no_ack(unanswered.to) }
   @neighbors.forget_silent(now)
 
@@ -287,10 +270,15 @@ fn Radio.offer(edit self, now: Seconds) -> Transfer? {
 
 // Called on a turn when the radio has a reading that no neighbor qualifies for.
 fn Radio.wait_or_make_blanks(edit self) -> Turn {
+  proved require not @is_leaving
+    or every other in @neighbors.known { not has_room(other, @tuning.capacity) }
+
   patience = @tuning.patience else return :wait
   needed = @neighbors.backlog_needed(@tuning) else return :wait
-  @stuck_turns += 1
-  if @stuck_turns < patience { return :wait }
+  if @stuck_turns + 1 < patience {
+    @stuck_turns += 1
+    return :wait
+  }
 
   made = BlankCount(needed - @backlog())
   @blanks += made
@@ -306,8 +294,83 @@ fn Radio.pass_blank(edit self) -> Turn {
   :send_blank(Blank { from: @id, to: chosen.advert.from })
 }
 
+// Says that the rules let this radio send a unit to one of these neighbors.
+spec fn Radio.can_send(self, unit: Unit, known: [Neighbor]) -> Bool {
+  has_one = if unit is :reading { @queue.size > 0 } else { @queue.size == 0 and @blanks > 0 }
+  has_one and any other in known {
+    if @is_leaving {
+      has_room(other, @tuning.capacity)
+    } else {
+      qualifies(other, unit, @queue.size + @blanks, @tuning)
+    }
+  }
+}
+
+// Says that the rules let this radio send a unit to node `to`, and to none better.
+spec fn Radio.is_best(self, to: NodeId, unit: Unit, known: [Neighbor]) -> Bool {
+  any chosen in known {
+    chosen.advert.from == to
+      and if @is_leaving {
+        is_roomiest(chosen, known, @tuning.capacity)
+      } else {
+        is_steepest(chosen, known, unit, @queue.size + @blanks, @tuning)
+      }
+  }
+}
+
+spec fn Radio.is_stuck(self, known: [Neighbor]) -> Bool {
+  @queue.size > 0
+    and (any other in known { has_room(other, @tuning.capacity) })
+    and not @can_send(:reading, known)
+}
+
 // A radio that's switched on has one turn each second.
 pub fn Radio.take_turn(edit self, now: Seconds) -> Turn {
+  claim @queue == old @queue
+
+  // Each neighbor that was heard in the last 40 seconds is considered.
+  claim every neighbor in old @neighbors.known {
+    if now - neighbor.heard_at <= 40 { @neighbors.has_on_record(neighbor.advert) }
+  }
+
+  // It sends whenever it may, and to the best neighbor.
+  claim (result is :send_reading(_)) == (old self).can_send(:reading, @neighbors.known)
+  claim if result is :send_reading(sent) {
+    @queue.first() == Queued { ticket: sent.ticket, reading: sent.reading }
+      and (old self).is_best(sent.to, :reading, @neighbors.known)
+  }
+
+  claim (result is :send_blank(_)) == (old self).can_send(:blank, @neighbors.known)
+  claim if result is :send_blank(sent) {
+    (old self).is_best(sent.to, :blank, @neighbors.known) and @awaited is none
+  }
+
+  // It makes blanks exactly when its stuck turns reach its patience.
+  claim (result is :make_blanks(_))
+    == ((old self).is_stuck(@neighbors.known)
+      and @tuning.patience is some(patience)
+      and old @stuck_turns + 1 == patience)
+  claim if @tuning.patience is not none {
+    @stuck_turns == match result {
+      :send_reading(_) | :make_blanks(_) => 0
+      _ if (old self).is_stuck(@neighbors.known) => old @stuck_turns + 1
+      else => old @stuck_turns
+    }
+  }
+
+  // It makes enough to send a reading, and one fewer wouldn't do.
+  claim if result is :make_blanks(_) {
+    @can_send(:reading, @neighbors.known) and every other in @neighbors.known {
+      not qualifies(other, :reading, @queue.size + @blanks - 1, @tuning)
+    }
+  }
+
+  claim @blanks == match result {
+    :make_blanks(count) => old @blanks + count
+    :send_blank(_) => old @blanks - 1
+    :send_reading(_) | :wait => old @blanks
+  }
+
   if @offer(now) is some(transfer) {
     @stuck_turns = 0
     return :send_reading(transfer)
@@ -317,6 +380,9 @@ pub fn Radio.take_turn(edit self, now: Seconds) -> Turn {
 }
 
 pub fn Radio.receive_blank(edit self) {
+  claim @blanks == if @is_leaving { 0 } else { old @blanks + 1 }
+  claim @queue == old @queue and @neighbors == old @neighbors
+
   if not @is_leaving { @blanks += 1 }
 }
 
