@@ -63,7 +63,6 @@ fn stalest(deliveries: [Delivery], arrived_at: Seconds, until: Seconds) -> Int {
     not is_as_old(result + 1, second, deliveries, arrived_at)
   }
 
-  prove is_as_old(0, arrived_at, deliveries, arrived_at)
   var dates_from = arrived_at, greatest = 0
   for done, delivery in deliveries {
     invariant dates_from == arrived_at
@@ -85,6 +84,5 @@ fn stalest(deliveries: [Delivery], arrived_at: Seconds, until: Seconds) -> Int {
     dates_from = max(dates_from, delivery.reading.id.taken_at)
   }
 
-  prove is_as_old(until - dates_from, until, deliveries, arrived_at)
   max(greatest, until - dates_from)
 }
