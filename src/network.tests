@@ -407,3 +407,27 @@ test "a blank is lost to noise, an outage or steel, but not with the acknowledgm
   // G discards its blank, and C's would have to pass through B.
   expect network.blanks() == [0, 0, arrived, 0] and network.blanks_sent == 3
 }
+
+test "a blank can land before or after a reading, which shows in the acknowledgment" {
+  advertised = List.filled_by(20, seed => {
+    var network =
+      Network.new(parse("interval 999h\npenalty 0\npatience 9s\nreefers 0,0 A B C"), seed)
+    network.apply_events()
+    reading = Reading { id: ReadingId { origin: 0, taken_at: 0 }, tenths_celsius: -180 }
+    expect network.nodes.store(reading)
+    network.nodes.deliver_blank(Blank { from: 1, to: 2 })
+
+    network.run_until(1)  // A sends its reading to B, and C its blank.
+    :radio(sender) = network.nodes.devices[0] else panic("A has a radio")
+    Int(sender.neighbors.known[0].advert.blanks)
+  })
+
+  expect Set.of(advertised).keys().sorted() == [0, 1]
+}
+
+test "radios that are cut off keep making blanks and passing readings to and fro" {
+  yard = "interval 10m\npatience 5s\nreefers 0,0 A B"
+  (earlier, later) = (played("run 20m\n{yard}"), played("run 21m\n{yard}"))
+  expect later.blanks_made > earlier.blanks_made and later.transfers_sent > earlier.transfers_sent
+  expect Set.of(later.nodes.queued()) == Set.of(later.nodes.stored)
+}
