@@ -40,6 +40,7 @@ time order. Nothing can be named `at`.
 | `interval TIME` | `1m` | The time between a container's readings |
 | `capacity COUNT` | `16` | How many readings a radio can queue |
 | `penalty COUNT` | `1` | The penalty of a perfect link between two radios. At 0, fewer readings wait, but radios pass them back and forth, which makes more traffic and more copies |
+| `patience TIME` | none | Turns on [blanks](#blanks): how long a radio is stuck before it makes some. It can't be 0 |
 
 | Event | |
 |-|-|
@@ -59,11 +60,35 @@ makes at most one transfer a second. Frames don't collide.
 Some results may surprise you:
 - **A diagonal wall leaks.** Frames pass where containers meet at an edge or a corner, so even a
   reefer with steel on every side and on top can reach a gateway.
-- **The last readings wait for newer ones.** A transfer needs a difference in backlog, so a radio
-  keeps about `penalty` readings for each hop past the first. They move on only when newer ones
-  arrive, which can take many hours if readings are rare.
+- **Without `patience`, the last readings wait for newer ones.** A transfer needs a difference in
+  backlog, so a radio keeps about `penalty` readings for each hop past the first. They move on only
+  when newer ones arrive, which can take many hours if readings are rare.
+- **With `patience`, radios that are cut off from every gateway keep making blanks and shuffling
+  readings,** so some may fill sooner. The shuffling also makes copies, which take up room.
 - **Copies can still take up room.** A radio never holds a reading twice, but different radios can
   each hold it. With `penalty 0` and many lost acknowledgments, that can fill the queues.
+
+## Blanks
+
+Backlogs have to slope toward a gateway. With `patience`, radios build that slope from blanks, which
+are units of backlog that carry no reading. Take a block that's 30 stacks deep, 4 wide and 3 high,
+with a gateway at one end and `interval 15m` (test/deep_block.sh). Over a day, 168 of its 360 reefers
+are never heard, and the median delay is 59 minutes. With `patience 10s` all are heard, and the
+median is 16 seconds.
+
+- **A backlog** is a radio's readings plus its blanks, which have no limit. It advertises both.
+  Ordinary transfers compare backlogs, but no reading goes to a neighbor that's on record as full.
+  Fullness, a departing container's handoffs and the report's queue figures go by readings alone.
+- **Making blanks.** A radio that's switched on has a turn each second. The turn is stuck if it holds
+  a reading and knows staying neighbors with room, counting gateways, but none qualifies for a
+  transfer. When its stuck turns reach `patience`, it sends nothing, and makes the fewest blanks that
+  would let one qualify. The count starts again only when it sends a reading, makes blanks or is
+  moved.
+- **Passing them on.** A radio with blanks and no reading sends one blank on its turn, as an ordinary
+  transfer, even to a full neighbor. It gives the blank up at once, with no acknowledgment or retry.
+  A gateway or a departing radio discards it.
+- A radio drops its blanks when it's moved or gets notice, and keeps them while it's switched off.
+- The report's Traffic ends with `blanks made` and `blanks sent`. No other figure counts a blank.
 
 ## Seeing who was heard
 
@@ -102,24 +127,30 @@ frame, and that's proved too.
 - At the end of a run, each reading that was queued and not delivered is put down as still queued if
   a copy is in the yard, and otherwise to the last container that left with one. That each is
   counted just once is only tested.
-- The backlog and the role that a radio has on record for a neighbor were advertised by that
+- A blank that arrives changes no radio's readings or its room for more, and is never listed.
+- The readings, blanks and role that a radio has on record for a neighbor were advertised by that
   neighbor, and were true then. They may be out of date, and an acknowledgment that came late would
   replace a newer record, since it has no sequence number. The simulation never delays a frame.
 
 **Proved for each radio,** in every state. That the simulation gives each radio the scenario's
 settings, its turns, its moves and its notice at the right times, and passes on the frames that it
 should, is only tested.
-- A radio that isn't departing sends only when its backlog, less the one on record for the neighbor,
-  exceeds the link's penalty as NOTES.md defines it. If any staying neighbor qualifies it does send,
-  to one with the greatest weighted drop.
+- A radio that isn't departing sends a reading or a blank only when its backlog, less the one on
+  record for the neighbor, exceeds the link's penalty as NOTES.md defines it. A reading goes only to
+  a neighbor that's on record as having room, and a blank only from a radio with no reading. If any
+  staying neighbor qualifies it does send, to one with the greatest weighted drop.
+- It makes blanks exactly when its stuck turns reach `patience`, and never without that setting. It
+  makes enough for a neighbor to qualify, and one fewer wouldn't do.
+- Otherwise its blanks change only when it sends one, receives one while it's staying, or drops them
+  all on a move or on notice. None of that changes its queue.
 - It has one record for each neighbor, which takes the advert from each new beacon, and from each
   acknowledgment while the neighbor is known. It considers every neighbor whose record is at most 40
   seconds old. Numbering the beacons so that each counts as new, dating the records, estimating a
   link's quality and breaking ties are only tested.
 - After a move, it sends only to neighbors whose beacons it has heard since. It keeps its queue and
   its notice, and still knows a retry. The move changes no other radio.
-- It skips a beacon only while its last one is under 10 seconds old, and the backlog and role in
-  that beacon, and in each acknowledgment since, are still true.
+- It skips a beacon only while its last one is under 10 seconds old, and the readings, blanks and
+  role in that beacon, and in each acknowledgment since, are still true.
 - No queue outgrows its capacity. A full or departing radio refuses a transfer, without
   acknowledging it or changing at all. Any other acknowledges it, and queues the reading unless it
   already holds it, or it's a retry of the last transfer that it accepted from that sender.
@@ -130,17 +161,20 @@ should, is only tested.
   staying neighbor with room, to one whose free room, weighted by link quality, is greatest.
 
 **Proved for the report:** a percentile is the smallest value that's at least as large as that share
-of the values, and radios are ranked by their time full and then by their peak. Which percentiles
-and radios are shown, the counters behind the figures, and writing the report and the CSV are only
-tested.
+of the values, and radios are ranked by their time full and then by their peak. Given a reefer's
+deliveries, its arrival and its notice, `stalest_s` is the greatest age of its news. Finding those,
+which percentiles and radios are shown, the counters behind the figures (so that none counts a blank
+as a reading), and writing the report and the CSV are only tested.
 
 **Checked by the compiler:** reading a scenario, playing it and composing the output use no clock,
 file or outside randomness, so the same scenario and seed give the same report.
 
 **Checked at run time,** with a panic: no node's id is used twice, a sensor never gives its radio a
 reading that it already holds, and a link that carries a transfer or an acknowledgment ends at a node
-that's in the yard.
+that's in the yard. `--containers` checks that a reefer's deliveries are in time order, and that
+neither they nor its notice come before its arrival.
 
 **Only tested:** that steel blocks links, against a separate geometric model, while stacks move and
-containers leave; that readings arrive, and find ways around walls; that a container measures at
-most once a second, so that no two readings share a name; and the scenario reader and the faults.
+containers leave; that readings arrive, and find ways around walls; that with blanks a deep block is
+heard; that a container measures at most once a second, so that no two readings share a name; and the
+scenario reader and the faults.
