@@ -12,12 +12,16 @@ data Options {
   seed: Int = 1,     // decides which frames are lost, and when each container measures
   readings: Bool,    // print the gateways' combined output as CSV, in place of the report
   containers: Bool,  // print how well each reefer was heard as CSV, in place of the report
-} where not (readings and containers), "give --readings or --containers, not both"
+}
 
 Options is cli.Cli { file as "FILE" }
 
 fn main() -> u8 {
   options = cli.read<Options>("reefers") catch e { return cli.report(e) }
+  if options.readings and options.containers {
+    return cli.report(cli.invalid("reefers", "give --readings or --containers, not both"))
+  }
+
   bytes = io.reader_or_stdin(options.file?.path()).read_all() catch e {
     return io.report(2, "reefers: {e}")
   }
