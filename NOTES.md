@@ -1,7 +1,9 @@
 # Notes
 
 ## Open questions
-None.
+- Should a departing container's radio still know of its notice after a restart? The ticket says that
+  it starts afresh but for its readings. It would then take on readings and stop handing off, against
+  rule 5, so it keeps its notice.
 
 ## Rules that must always hold
 1. No reading vanishes. Once it's queued, it's delivered, still in a queue, or reported as having
@@ -18,10 +20,11 @@ None.
 6. No frame passes through a steel container.
 7. The same scenario and seed give the same report.
 8. No radio ever holds the same reading twice. Different radios may hold copies.
-9. After a move, a radio sends only to neighbors that it has heard since.
+9. After a move or a restart, a radio sends only to neighbors that it has heard since.
 10. A blank never takes a reading's room or removes one, and is never listed or counted as a reading.
 11. A radio makes blanks exactly when its stuck turns reach `patience`, and no more than it needs.
     Without `patience` there are no blanks.
+12. A restart leaves the radio's queued readings as they were, and changes no other node.
 
 ## Other rules
 - A radio sends its readings in the order that it queued them. A tie between neighbors goes to the
@@ -41,8 +44,9 @@ None.
 - A full radio gives up its own new reading, because it may hold the only copy of each of the others.
   The report counts these.
 - A radio sends a beacon when its count of readings, its count of blanks or its role differs from
-  that in its last beacon, or in an acknowledgment since, and at least every 10 seconds. A gateway
-  sends one every second. A neighbor that's silent for over 40 seconds is forgotten.
+  that in its last beacon, or in an acknowledgment since, after a restart, and at least every 10
+  seconds. A gateway sends one every second. A neighbor that's silent for over 40 seconds is
+  forgotten.
 - A radio goes by the counts in the last beacon or acknowledgment that it heard from a neighbor.
 - A link's quality is estimated from missed beacons and acknowledgments, starting at 70%. A radio
   that has been switched off counts a neighbor's missed beacons only from the next one that it hears.
@@ -50,6 +54,10 @@ None.
   departing, or set down on the same stack. It learns of them from their next beacons, as a new radio
   would. It keeps its queue and its notice, and still knows a retry of a transfer that it accepted.
   No other radio is told, not even one that comes down a tier.
+- A restarted radio goes on numbering its beacons and transfers from where it was. So a neighbor
+  still knows a retry of a transfer that it accepted before the restart, and never takes another
+  reading for one. Several restarts before a beacon call for just one beacon, and if that's lost, it
+  counts against the link like any other.
 - A departing container stops measuring when it gets notice. It hands off to the neighbor whose free
   room, weighted by link quality, is greatest, and a gateway counts as an empty radio. It doesn't
   prefer a gateway, which on a weak link with short notice would lose more readings than it saves.
