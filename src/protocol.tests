@@ -81,6 +81,7 @@ fn World.run_badly(edit self, edit rng: random.Rng, seconds: Seconds, load: F64 
     if rng.chance(load) { @measure(rng.below(radio_count), now) }
     if rng.chance(0.005) { @radios[rng.below(radio_count)].prepare_to_leave() }
     if rng.chance(0.02) { @radios[rng.below(radio_count)].note_moved() }
+    if rng.chance(0.05) { @radios[rng.below(radio_count)].restart() }
     @transmit(now, with_gateways: now >= seconds / 2)  // Until then, readings go to and fro.
     for _ in 0..rng.below(@in_flight.size + 4) {
       if @in_flight.is_empty() { break }

@@ -17,7 +17,8 @@ pub type Turn = send_reading(Transfer) | send_blank(Blank) | make_blanks(BlankCo
 data SentBeacon {
   beacon: Beacon,
   at: Seconds,
-  is_superseded: Bool = false,  // An acknowledgment has since advertised something else.
+  // An acknowledgment has since advertised something else, or the radio has restarted.
+  is_superseded: Bool = false,
 }
 
 pub type Radio {
@@ -25,7 +26,7 @@ pub type Radio {
   pub readonly tuning: Tuning,
   pub readonly queue: Deque<Queued> = Deque(),  // The reading that has waited longest is first.
   pub readonly blanks: BlankCount = 0,
-  stuck_turns: u32 = 0,  // Since it last sent a reading, made blanks or was moved.
+  stuck_turns: u32 = 0,  // Since it last sent a reading, made blanks, was moved or restarted.
   pub readonly neighbors: Neighbors = Neighbors.new(),
   pub readonly is_leaving: Bool = false,
   pub readonly next_ticket: Ticket = 0,
@@ -59,7 +60,7 @@ pub type Radio {
   claim every method except [hear_ack, receive, renew_first_ticket] {
     every queued in old @queue { @queue.has(queued) }
   }
-  claim every method except [receive] { identical(@receipts, old @receipts) }
+  claim every method except [receive, restart] { identical(@receipts, old @receipts) }
   claim every method { @id == old @id and @tuning == old @tuning }
   claim every method except [prepare_to_leave] { @is_leaving == old @is_leaving }
   // Once it has notice, a radio takes on nothing more.
@@ -75,10 +76,11 @@ pub type Radio {
     pass_blank,
     receive_blank,
     note_moved,
+    restart,
     prepare_to_leave,
   ] { @blanks == old @blanks }
   claim if @tuning.patience is some(patience) { @stuck_turns < patience }
-  claim every method except [take_turn, wait_or_make_blanks, note_moved] {
+  claim every method except [take_turn, wait_or_make_blanks, note_moved, restart] {
     @stuck_turns == old @stuck_turns
   }
   // Until the last beacon is superseded, the radio has advertised nothing else.
@@ -232,6 +234,19 @@ pub fn Radio.note_moved(edit self) {
   @awaited = none
   @blanks = 0
   @stuck_turns = 0
+}
+
+// A restart loses all that a move does, and the receipts too. The radio keeps its notice, and goes
+// on numbering its tickets and beacons. If those began again, a neighbor could take a new reading
+// for a retry and drop it, and would ignore the new beacons as late ones.
+pub fn Radio.restart(edit self) {
+  claim @neighbors.known.is_empty() and @queue == old @queue
+  claim @blanks == 0 and @stuck_turns == 0
+  claim @receipts.is_empty() and @awaited is none
+
+  @note_moved()
+  @receipts = Map()
+  if edit @last_beacon is some(last) { last.is_superseded = true }
 }
 
 // From now on, the radio refuses readings and hands off the ones that it has.

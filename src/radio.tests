@@ -197,6 +197,57 @@ test "a moved radio still knows a retry, and its neighbors still take its beacon
   expect sender.neighbors.known.map(each => each.heard_at) == [1]
 }
 
+test "a restarted radio sends nothing until it hears a beacon, and awaits no acknowledgment" {
+  var sender = radio_with(0, [1, 2, 3, 4]), receiver = radio_with(1, [])
+  sender.listen_to(edit receiver)
+  expect sender.offer(0) is not none  // This one is never answered.
+  sender.restart()
+  if each(true, false) { expect sender.offer(1) is none }
+
+  sender.listen_to(edit receiver, now: 10)
+  expect sender.offer(10) is not none and sender.times() == [1, 2, 3, 4]
+  expect sender.neighbors.known.map(each => each.quality) == [70]
+}
+
+test "a restarted radio takes a retry as new, but doesn't hold its reading twice" {
+  var receiver = radio_with(1, [])
+  transfer = Transfer { from: 0, to: 1, ticket: 7, reading: reading(1) }
+  ack = receiver.must_accept(transfer)
+  has_passed_it_on = each(true, false)
+  if has_passed_it_on { receiver.hear_ack(Ack { ..ack, to: 1, ticket: 0 }, 0) }
+  receiver.restart()
+  _ = receiver.must_accept(transfer)
+  expect receiver.times() == [1]
+}
+
+test "a neighbor doesn't take a restarted radio's next reading for a retry" {
+  var sender = radio_with(0, [1, 2, 3, 4]), receiver = radio_with(1, [])
+  sender.listen_to(edit receiver)
+  sender.hear_ack(receiver.must_accept(sender.must_offer()), 0)
+  sender.restart()
+  sender.listen_to(edit receiver)
+  sender.hear_ack(receiver.must_accept(sender.must_offer()), 0)
+  expect sender.times() == [3, 4] and receiver.times() == [1, 2]
+}
+
+test "a neighbor still knows a retry from a radio that has restarted" {
+  var sender = radio_with(0, [1, 2, 3, 4]), receiver = radio_with(1, [])
+  sender.listen_to(edit receiver)
+  _ = receiver.must_accept(sender.must_offer())
+  sender.restart()
+  sender.listen_to(edit receiver)
+  expect receiver.is_retry(sender.must_offer())
+}
+
+test "restarts call for one beacon, which a neighbor takes as the next, with none missed" {
+  var listener = radio_with(0, []), restarted = radio_with(1, [])
+  for now in [0, 10] { listener.listen_to(edit restarted, now) }
+  for _ in 0..each(1, 3) { restarted.restart() }
+  listener.listen_to(edit restarted, now: 11)
+  expect listener.neighbors.known.map(each => (each.heard_at, each.quality)) == [(11, 78)]
+  expect restarted.beacon(12) is none
+}
+
 // Returns radio 0, which holds these readings, and makes blanks on its third stuck turn.
 fn patient_radio(times: [Seconds], hop_penalty: u32 = 1) -> Radio {
   var radio = Radio.new(0, Tuning { capacity: 4, hop_penalty, patience: 3 })
@@ -255,19 +306,20 @@ test "a turn with no room in sight isn't stuck, and neither it nor an outage res
   expect radio.turns(2) == [:wait, :make_blanks(1)]
 }
 
-type Restart = sending | making | moving
+type CountReset = sending | making | moving | restarting
 
-test "the count of stuck turns starts again on sending a reading, making blanks or a move" {
+test "the count of stuck turns starts again on sending a reading, making blanks, a move or a restart" {
   var radio = patient_radio([1, 2])
   radio.hear_of(readings: 3)
   expect radio.turns(2) == [:wait, :wait]
-  match each(Restart.all) {
+  match each(CountReset.all) {
     :sending => {
       radio.hear_of(readings: 0)
       expect radio.take_turn(0) is :send_reading(_)
     }
     :making => expect radio.take_turn(0) is :make_blanks(_)
     :moving => radio.note_moved()
+    :restarting => radio.restart()
   }
 
   radio.hear_of(readings: 0, blanks: 50)
@@ -296,6 +348,12 @@ test "a radio keeps its blanks while it's off, and drops them when it's moved or
   expect radio.blanks == 9
   if each(true, false) { radio.note_moved() } else { radio.prepare_to_leave() }
   expect radio.blanks == 0 and radio.times() == [1]
+}
+
+test "a restarted radio advertises its readings and no blanks" {
+  var radio = radio_with_blanks()
+  radio.restart()
+  expect radio.beacon(0)?.advert == Advert { from: 0, role: :relay, readings: 1, blanks: 0 }
 }
 
 test "blanks can outnumber an Int" {
