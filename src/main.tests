@@ -205,3 +205,16 @@ test "a patience of 0 is a mistake, and there's no report" with scenarios {
       == CommandResult { exit_code: 1, stderr: "reefers: line 2: this can't be 0\n" }
   })
 }
+
+test "restarting a box or a gateway is a mistake, and there's no report" with scenarios {
+  (input, message) = each(
+    ("reefers 1,0 A\nboxes 2,0 Steel7\nat 5m restart Steel7\n", "line 3: Steel7 has no radio"),
+    (
+      "gateway Mast2 0,0 tier 1\nreefers 1,0 A\nrestart A\nat 5m restart Mast2\n",
+      "line 4: Mast2 isn't a container",
+    ),
+  )
+  with_tool(() => {
+    expect run_command("", input) == CommandResult { exit_code: 1, stderr: "reefers: {message}\n" }
+  })
+}

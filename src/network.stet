@@ -124,6 +124,7 @@ fn Network.apply(edit self, action: Action, edit changed: Set<Spot>) {
       @down_until[id] = max(@down_until[id], until)
       if @is_down(id) { @nodes.note_switched_off(id) }
     }
+    :restart(id) => @nodes.restart(id)
     :interfere(interference) => @interference.push(interference)
     :give_notice(id) => {
       @sensors[id] = none

@@ -1,4 +1,5 @@
 import ./geometry { is_in_sight }
+import ./radio { Radio }
 import ./random_yards { random_scenario }
 import ./scenario { parse }
 
@@ -430,4 +431,64 @@ test "radios that are cut off keep making blanks and passing readings to and fro
   (earlier, later) = (played("run 20m\n{yard}"), played("run 21m\n{yard}"))
   expect later.blanks_made > earlier.blanks_made and later.transfers_sent > earlier.transfers_sent
   expect Set.of(later.nodes.queued()) == Set.of(later.nodes.stored)
+}
+
+fn Network.radio(self, id: NodeId) -> Radio {
+  :radio(radio) = @nodes.devices[id] else panic("it has a radio")
+  radio
+}
+
+// Returns the seconds in which B hears A, which has no news, over a link that loses nothing.
+fn beacon_times(events: Str) -> List<Int> {
+  var network = Network.new(parse("interval 999h\nreefers 0,0 A B\n{events}"), 1)
+  var times = List<Int>()
+  for now in 0..20 {
+    network.run_until(now + 1)
+    if network.radio(1).neighbors.known.any(each => each.heard_at == now) { times.push(now) }
+  }
+
+  times
+}
+
+test beacon_times {
+  ""                                       => [0, 10]
+  "restart A"                              => [0, 10]
+  "at 3s restart A"                        => [0, 3, 13]
+  "at 3s restart B"                        => [0, 10]
+  "at 2s outage A for 4s\nat 3s restart A" => [0, 6, 16]
+  "at 3s restart A\nat 3s outage A for 2s" => [0, 5, 15]
+  "at 3s restart A\nat 3s move A to 1,0"   => [0, 3, 13]
+  "at 3s restart A\nat 3s depart A in 0s"  => [0]
+}
+
+test "a departing container that restarts still hands off its readings, and takes none back" {
+  network = played("""
+    run 11m
+    reefers 0,0 A
+    at 10m reefers 1,0 B
+    at 10m depart A in 30s
+    at 602s restart A
+    """)
+  [departure] = network.nodes.departures else panic("one container left")
+  expect departure.held_at_notice == 10 and departure.aboard.is_empty()
+  expect network.transfers_sent == 10
+}
+
+test "restarts change no reading's time or temperature, and mark no link down" (seed: Int) {
+  // With this penalty only A sends, and only to G, whose beacon it hears every second.
+  yard = "run 2m\ninterval 7s\npenalty 99\ngateway G 0,0 tier 1\nreefers 1,0 A\nreefers 2,0 B\n"
+  var rng = random.new(seed), text = "{yard}"
+  for time in 0..120 {
+    if rng.chance(0.2) { text += "at {time}s restart A\n" }
+  }
+
+  var network = Network.new(parse(text), seed), quality = 70
+  for time in 1..=120 {
+    network.run_until(time)
+    estimate = network.radio(2).neighbors.known[0].quality
+    expect estimate >= quality
+    quality = estimate
+  }
+
+  expect network.nodes.ledger.deliveries == played(yard, seed).nodes.ledger.deliveries
 }

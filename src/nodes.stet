@@ -282,6 +282,11 @@ pub fn Nodes.note_moved(edit self, id: NodeId) {
   if edit @devices[id] is :radio(radio) { radio.note_moved() }
 }
 
+pub fn Nodes.restart(edit self, id: NodeId) {
+  :radio(radio) = edit @devices[id] else panic("only a radio in the yard is restarted")
+  radio.restart()
+}
+
 pub fn Nodes.give_notice(edit self, id: NodeId) {
   claim if (old @devices)[id] is :radio(_) { @devices[id] is :radio(after) and after.is_leaving }
 

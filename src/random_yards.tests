@@ -1,6 +1,7 @@
 import random
 
-// Writes a crowded yard with two gateways, in which something happens every 15 seconds.
+// Writes a crowded yard with two gateways, in which something happens every 15 seconds. A radio
+// often restarts just before it.
 pub fn random_scenario(seed: Int, has_patience: Bool) -> Text {
   var rng = random.new(seed)
   var text = "run 3m\ninterval {rng.between(1, 20)}s\ncapacity {rng.between(1, 8)}\n"
@@ -20,6 +21,7 @@ pub fn random_scenario(seed: Int, has_patience: Bool) -> Text {
       else => "depart C{step} in {span}"
     }
 
+    if rng.chance(0.5) { text += "at {step * 15}s restart C{rng.between(step, 11)}\n" }
     text += "at {step * 15}s {event}\n"
   }
 

@@ -20,6 +20,7 @@ pub type Action =
   | give_notice(NodeId)  // The container is told that it's about to leave.
   | leave(NodeId)
   | outage(NodeId, until: Seconds)
+  | restart(NodeId)
   | interfere(Interference)
 
 pub data Event { at: Seconds, action: Action }
@@ -112,6 +113,11 @@ fn Parser.read_event(edit self, words: [Str]) {
       if @scenario.members[id].kind is :box { fail BadLine { message: "{name} has no radio" } }
       @schedule(:outage(id, @now + parse_time(span)))
     }
+    ["restart", name] => {
+      id = @container(name)
+      if @scenario.members[id].kind is :box { fail BadLine { message: "{name} has no radio" } }
+      @schedule(:restart(id))
+    }
     ["noise" | "lose-acks", share, "for", span] => @schedule(:interfere(Interference {
       percent: parse_percent(share),
       is_only_acks: words[0] == "lose-acks",
@@ -134,6 +140,7 @@ const forms: List<Text> = [
   "move NAME to X,Y",
   "depart NAME in TIME",
   "outage NAME for TIME",
+  "restart NAME",
   "noise N% for TIME",
   "lose-acks N% for TIME",
 ]

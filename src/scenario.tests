@@ -75,6 +75,27 @@ test mistake_in {
   "depart A in 5s\nat 5s move A to 2,0"      => "4: A has left"
 }
 
+test "only a reefer that's in the yard can be restarted" {
+  (lines, mistake) = each(
+    ("restart A", "none"),
+    ("restart", "3: expected a line like `restart NAME`"),
+    ("restart A A", "3: expected a line like `restart NAME`"),
+    ("restart G", "3: G isn't a container"),
+    ("boxes 2,0 W\nrestart W", "4: W has no radio"),
+    ("restart B\nreefers 2,0 B", "3: nothing named B has arrived"),
+    ("depart A in 5s\nat 4s restart A", "none"),
+    ("depart A in 5s\nat 5s restart A", "4: A has left"),
+    ("depart A in 0s\nrestart A", "4: A has left"),
+    ("restart A\ndepart A in 0s", "none"),
+  )
+  expect mistake_in(lines) == mistake
+}
+
+test "`restart` is still a legal name" {
+  expect parse("reefers 1,0 A restart\nat 9s restart restart").events.last()
+    == Event { at: 9, action: :restart(1) }
+}
+
 test "a bad time, name, mast or order of lines is refused" {
   time = each("5", "m", "1.5h", "4294967296s", "1193047h")
   expect mistake_in("run {time}")
@@ -96,6 +117,7 @@ test "in every kind of event, `at TIME` is accepted at the start and refused any
     "move A to 2,0",
     "depart A in 9s",
     "outage A for 9s",
+    "restart A",
     "noise 5% for 9s",
     "lose-acks 5% for 9s",
   )
