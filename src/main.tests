@@ -218,3 +218,27 @@ test "restarting a box or a gateway is a mistake, and there's no report" with sc
     expect run_command("", input) == CommandResult { exit_code: 1, stderr: "reefers: {message}\n" }
   })
 }
+
+test "--readings shows that a restarted radio kept its readings, in order" with scenarios {
+  input = """
+    run 1m
+    interval 10s
+    gateway G 0,0 tier 1
+    reefers 1,0 A
+    at 12s outage G for 33s
+    at 40s restart A
+    """
+  stdout = """
+    container,taken_s,celsius,gateway,delivered_s
+    A,4,-18.1,G,4
+    A,14,-17.5,G,45
+    A,24,-17.1,G,46
+    A,34,-19.0,G,47
+    A,44,-18.0,G,48
+    A,54,-17.9,G,54
+
+    """
+  with_tool(() => {
+    expect run_command("--seed 1 --readings", input) == CommandResult { stdout }
+  })
+}

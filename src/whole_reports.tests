@@ -667,3 +667,309 @@ test "a row with patience and lost acknowledgments" {
 
     """
 }
+
+test "a restarted radio waits for its relay's next beacon" {
+  yard = """
+    run 84s
+    interval 20s
+    gateway G 0,0 tier 1
+    reefers 1,0 A
+    reefers 2,0 B
+    at 62s restart B
+    """
+  expect report_of(yard, seed: 1) == """
+    Readings
+      taken                 8
+      delivered             7
+      still queued          1
+      left undelivered      0
+      no room in own radio  0
+
+    Delays
+      median                0s
+      95th percentile      25s
+      longest              25s
+      oldest still queued  19s
+
+    Traffic
+      transfers sent              10
+      refused by full radios       0
+      acknowledgments lost         0
+      copies dropped at gateways   0
+
+    Timeline
+       from  delivered  median delay  queued at end
+         0s          0             -              1
+         7s          1            0s              1
+        14s          0             -              1
+        21s          1           21s              1
+        28s          1            0s              1
+        35s          0             -              1
+        42s          2            0s              1
+        49s          0             -              1
+        56s          0             -              1
+       1m3s          1            0s              2
+      1m10s          1           25s              1
+      1m17s          0             -              1
+
+    Most congested radios
+      radio  peak queue  full for  refused  no room for own
+      B               2        0s        0                0
+      A               1        0s        0                0
+
+    Departures
+      none
+
+    Readings that left undelivered
+      none
+
+    """
+}
+
+test "a row with patience, whose middle radio restarts" {
+  yard = """
+    run 48s
+    interval 20s
+    patience 3s
+    gateway G 0,0 tier 1
+    reefers 1,0 A
+    reefers 2,0 B
+    reefers 3,0 C
+    at 14s restart B
+    """
+  expect report_of(yard, seed: 1) == """
+    Readings
+      taken                 7
+      delivered             7
+      still queued          0
+      left undelivered      0
+      no room in own radio  0
+
+    Delays
+      median               1s
+      95th percentile      5s
+      longest              5s
+      oldest still queued   -
+
+    Traffic
+      transfers sent              14
+      refused by full radios       0
+      acknowledgments lost         0
+      copies dropped at gateways   0
+      blanks made                  4
+      blanks sent                  1
+
+    Timeline
+      from  delivered  median delay  queued at end
+        0s          0             -              0
+        4s          0             -              1
+        8s          2            0s              1
+       12s          1            5s              0
+       16s          0             -              0
+       20s          0             -              0
+       24s          1            1s              0
+       28s          1            0s              1
+       32s          1            5s              0
+       36s          0             -              0
+       40s          0             -              0
+       44s          1            1s              0
+
+    Most congested radios
+      radio  peak queue  full for  refused  no room for own
+      A               1        0s        0                0
+      B               1        0s        0                0
+      C               1        0s        0                0
+
+    Departures
+      none
+
+    Readings that left undelivered
+      none
+
+    """
+}
+
+test "a moved radio learns of its neighbor early, when that restarts" {
+  yard = """
+    run 48s
+    interval 20s
+    gateway G 0,0 tier 1
+    reefers 1,0 A
+    reefers 2,0 B
+    at 21s move B to 2,0
+    at 23s restart A
+    """
+  expect report_of(yard, seed: 1) == """
+    Readings
+      taken                 5
+      delivered             4
+      still queued          1
+      left undelivered      0
+      no room in own radio  0
+
+    Delays
+      median                0s
+      95th percentile      21s
+      longest              21s
+      oldest still queued   3s
+
+    Traffic
+      transfers sent              6
+      refused by full radios      0
+      acknowledgments lost        0
+      copies dropped at gateways  0
+
+    Timeline
+      from  delivered  median delay  queued at end
+        0s          0             -              0
+        4s          0             -              1
+        8s          1            0s              1
+       12s          0             -              1
+       16s          0             -              1
+       20s          0             -              1
+       24s          1           21s              1
+       28s          1            0s              1
+       32s          0             -              1
+       36s          0             -              1
+       40s          0             -              1
+       44s          1           21s              1
+
+    Most congested radios
+      radio  peak queue  full for  refused  no room for own
+      B               2        0s        0                0
+      A               1        0s        0                0
+
+    Departures
+      none
+
+    Readings that left undelivered
+      none
+
+    """
+}
+
+test "a relay that has restarted passes on a retry as a second copy" {
+  yard = """
+    run 48s
+    interval 20s
+    patience 1s
+    gateway G 0,0 tier 1
+    reefers 1,0 A
+    reefers 2,0 B
+    at 6s lose-acks 100% for 1s
+    at 7s outage B for 7s
+    at 12s restart A
+    """
+  expect report_of(yard, seed: 1) == """
+    Readings
+      taken                 5
+      delivered             5
+      still queued          0
+      left undelivered      0
+      no room in own radio  0
+
+    Delays
+      median               1s
+      95th percentile      2s
+      longest              2s
+      oldest still queued   -
+
+    Traffic
+      transfers sent              10
+      refused by full radios       0
+      acknowledgments lost         1
+      copies dropped at gateways   1
+      blanks made                  1
+      blanks sent                  0
+
+    Timeline
+      from  delivered  median delay  queued at end
+        0s          0             -              0
+        4s          1            2s              1
+        8s          1            0s              1
+       12s          0             -              0
+       16s          0             -              0
+       20s          0             -              0
+       24s          1            1s              0
+       28s          1            0s              0
+       32s          0             -              0
+       36s          0             -              0
+       40s          0             -              0
+       44s          1            1s              0
+
+    Most congested radios
+      radio  peak queue  full for  refused  no room for own
+      A               1        0s        0                0
+      B               1        0s        0                0
+
+    Departures
+      none
+
+    Readings that left undelivered
+      none
+
+    """
+}
+
+test "a radio with patience is restarted while it's switched off" {
+  yard = """
+    run 84s
+    interval 20s
+    patience 5s
+    gateway G 0,0 tier 1
+    reefers 1,0 A
+    reefers 2,0 B
+    at 55s move B to 2,0
+    at 67s outage B for 6s
+    at 69s restart B
+    """
+  expect report_of(yard, seed: 1) == """
+    Readings
+      taken                 8
+      delivered             7
+      still queued          1
+      left undelivered      0
+      no room in own radio  0
+
+    Delays
+      median                0s
+      95th percentile       6s
+      longest               6s
+      oldest still queued  19s
+
+    Traffic
+      transfers sent              10
+      refused by full radios       0
+      acknowledgments lost         0
+      copies dropped at gateways   0
+      blanks made                  2
+      blanks sent                  0
+
+    Timeline
+       from  delivered  median delay  queued at end
+         0s          0             -              1
+         7s          2            0s              0
+        14s          0             -              0
+        21s          1            1s              0
+        28s          1            0s              0
+        35s          0             -              0
+        42s          2            0s              0
+        49s          0             -              0
+        56s          0             -              0
+       1m3s          1            0s              1
+      1m10s          0             -              1
+      1m17s          0             -              1
+
+    Most congested radios
+      radio  peak queue  full for  refused  no room for own
+      A               1        0s        0                0
+      B               1        0s        0                0
+
+    Departures
+      none
+
+    Readings that left undelivered
+      none
+
+    """
+}
