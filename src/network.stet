@@ -97,6 +97,26 @@ fn Network.apply(edit self, action: Action, edit changed: Set<Spot>) {
     }
   }
 
+  // A restarted radio starts afresh but for its readings and its notice, and no other node changes.
+  claim if action is :restart(restarted) {
+    every id, device in @nodes.devices {
+      if id == restarted {
+        device is :radio(after)
+          and (old @nodes.devices)[id] is :radio(before)
+          and after.is_fresh()
+          and after.queue == before.queue
+          and after.is_leaving == before.is_leaving
+      } else {
+        identical(device, (old @nodes.devices)[id])
+      }
+    }
+  }
+
+  // A restart disturbs no sensor, and ends no outage.
+  claim if action is :restart(_) {
+    identical(@sensors, old @sensors) and @down_until == old @down_until
+  }
+
   match action {
     :raise_mast(id, spot, tier) => {
       @yard.raise_mast(id, spot, tier)

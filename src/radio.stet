@@ -88,6 +88,11 @@ pub type Radio {
     every advert in @standing_adverts { advert == last.beacon.advert }
   }
   claim every method except [beacon, receive] { @standing_adverts == old @standing_adverts }
+  // A beacon stays owed until it's sent, and nothing else changes the number that it will have.
+  claim every method except [beacon] {
+    @next_beacon_number() == (old self).next_beacon_number()
+      and if (old self).owes_beacon() { @owes_beacon() }
+  }
   // Only a frame from a neighbor can put a backlog or a role on record.
   claim every method except [hear, hear_ack] {
     every neighbor in @neighbors.known { (old @neighbors).has_on_record(neighbor.advert) }
@@ -97,9 +102,18 @@ pub type Radio {
     every neighbor in @neighbors.known { (old @neighbors).knows(neighbor.advert.from) }
   }
 
+// What a radio that has just arrived has in common with one that has just restarted.
+pub spec fn Radio.is_fresh(self) -> Bool {
+  @neighbors.known.is_empty()
+    and @blanks == 0
+    and @stuck_turns == 0
+    and @receipts.is_empty()
+    and @awaited is none
+    and @owes_beacon()
+}
+
 pub fn Radio.new(id: NodeId, tuning: Tuning) -> Radio {
-  claim result.queue.is_empty() and result.receipts.is_empty()
-  claim result.blanks == 0 and result.stuck_turns == 0
+  claim result.queue.is_empty() and result.is_fresh()
 
   Radio { id, tuning }
 }
@@ -180,7 +194,17 @@ pub fn Radio.store(edit self, reading: Reading) -> Bool {
   true
 }
 
-// Returns a beacon if there's news, or if the neighbors might otherwise forget this radio.
+// Says that the radio has to send a beacon at its next chance, even if it has no news.
+spec fn Radio.owes_beacon(self) -> Bool {
+  if @last_beacon is some(last) { last.is_superseded } else { true }
+}
+
+spec fn Radio.next_beacon_number(self) -> Int {
+  if @last_beacon is some(last) { last.beacon.number + 1 } else { 0 }
+}
+
+// Returns a beacon if there's news, after a restart, or if the neighbors might otherwise forget
+// this radio.
 pub fn Radio.beacon(edit self, now: Seconds) -> Beacon? {
   claim if result is some(sent) { @is_described_by(sent.advert) }
   claim @queue == old @queue
@@ -189,6 +213,10 @@ pub fn Radio.beacon(edit self, now: Seconds) -> Beacon? {
   claim @last_beacon
     == if result is some(beacon) { SentBeacon { beacon, at: now } } else { old @last_beacon }
   claim @last_beacon is some(last) and @is_described_by(last.beacon.advert) and now - last.at < 10
+  claim if (old self).owes_beacon() { result is not none }
+
+  // No number is skipped or used again, so a listener counts only the beacons that it missed.
+  claim if result is some(sent) { sent.number == (old self).next_beacon_number() }
 
   // It leaves no neighbor with a false backlog or role, whichever frame that came in.
   claim every advert in @standing_adverts { @is_described_by(advert) }
@@ -240,9 +268,7 @@ pub fn Radio.note_moved(edit self) {
 // on numbering its tickets and beacons. If those began again, a neighbor could take a new reading
 // for a retry and drop it, and would ignore the new beacons as late ones.
 pub fn Radio.restart(edit self) {
-  claim @neighbors.known.is_empty() and @queue == old @queue
-  claim @blanks == 0 and @stuck_turns == 0
-  claim @receipts.is_empty() and @awaited is none
+  claim @is_fresh() and @queue == old @queue
 
   @note_moved()
   @receipts = Map()
@@ -485,5 +511,6 @@ pub fn Radio.hear_ack(edit self, ack: Ack, now: Seconds) {
   if @queue.first() is some(first) and first.ticket == ack.ticket {
     @held.swap_remove(first.reading.id)
     @queue.pop_front()
+    prove every at in 0..@queue.size { @queue[at] == (old @queue)[at + 1] }
   }
 }
