@@ -50,6 +50,7 @@ time order. Nothing can be named `at`.
 | `move NAME to X,Y` | A crane moves a container to the top of a stack. Any above it come down a tier. Its radio forgets its neighbors, and may wait 10 seconds to hear another radio |
 | `depart NAME in TIME` | A container hands off its readings for that long, and then leaves |
 | `outage NAME for TIME` | A radio or a gateway is switched off |
+| `restart NAME` | A reefer's radio [reboots](#restarts), and keeps its queued readings |
 | `noise N% for TIME` | That share of all frames is lost |
 | `lose-acks N% for TIME` | That share of acknowledgments is lost |
 
@@ -68,6 +69,25 @@ Some results may surprise you:
 - **Copies can still take up room.** A radio never holds a reading twice, but different radios can
   each hold it. With `penalty 0` and many lost acknowledgments, that can fill the queues.
 
+## Restarts
+
+A radio reboots when its container is unplugged and plugged in again. `restart NAME` takes no time,
+and happens at the start of its second, in the order of the lines. It's a mistake to restart a box, a
+gateway, or anything that hasn't arrived or has left.
+
+The radio keeps its queued readings, in order, and a departing one goes on handing them off.
+Otherwise it starts afresh:
+- It knows no neighbors, not even gateways, until their next beacons. Another radio's may take 10
+  seconds.
+- It has no blanks, and has counted no stuck turns.
+- It doesn't remember the transfers that it sent or accepted. So it takes a neighbor's retry as a new
+  transfer, which makes a copy if it had already passed that reading on.
+- It sends a beacon in that second, even with no news. If it's switched off, it stays off until its
+  outage ends, and sends the beacon then.
+
+No other node is told. Its neighbors go by its beacons straight away, and keep their estimates of the
+link. The container measures just as it would have, and the report still covers the whole run.
+
 ## Blanks
 
 Backlogs have to slope toward a gateway. With `patience`, radios build that slope from blanks, which
@@ -82,12 +102,13 @@ median is 16 seconds.
 - **Making blanks.** A radio that's switched on has a turn each second. The turn is stuck if it holds
   a reading and knows staying neighbors with room, counting gateways, but none qualifies for a
   transfer. When its stuck turns reach `patience`, it sends nothing, and makes the fewest blanks that
-  would let one qualify. The count starts again only when it sends a reading, makes blanks or is
-  moved.
+  would let one qualify. The count starts again only when it sends a reading, makes blanks, or is
+  moved or restarted.
 - **Passing them on.** A radio with blanks and no reading sends one blank on its turn, as an ordinary
   transfer, even to a full neighbor. It gives the blank up at once, with no acknowledgment or retry.
   A gateway or a departing radio discards it.
-- A radio drops its blanks when it's moved or gets notice, and keeps them while it's switched off.
+- A radio drops its blanks when it's moved or restarted, or gets notice. It keeps them while it's
+  switched off.
 - The report's Traffic ends with `blanks made` and `blanks sent`. No other figure counts a blank.
 
 ## Seeing who was heard
@@ -133,8 +154,8 @@ frame, and that's proved too.
   replace a newer record, since it has no sequence number. The simulation never delays a frame.
 
 **Proved for each radio,** in every state. That the simulation gives each radio the scenario's
-settings, its turns, its moves and its notice at the right times, and passes on the frames that it
-should, is only tested.
+settings, its turns, its moves, its restarts and its notice at the right times, and passes on the
+frames that it should, is only tested.
 - A radio that isn't departing sends a reading or a blank only when its backlog, less the one on
   record for the neighbor, exceeds the link's penalty as NOTES.md defines it. A reading goes only to
   a neighbor that's on record as having room, and a blank only from a radio with no reading. If any
@@ -142,18 +163,24 @@ should, is only tested.
 - It makes blanks exactly when its stuck turns reach `patience`, and never without that setting. It
   makes enough for a neighbor to qualify, and one fewer wouldn't do.
 - Otherwise its blanks change only when it sends one, receives one while it's staying, or drops them
-  all on a move or on notice. None of that changes its queue.
+  all on a move, a restart or notice. None of that changes its queue.
 - It has one record for each neighbor, which takes the advert from each new beacon, and from each
   acknowledgment while the neighbor is known. It considers every neighbor whose record is at most 40
-  seconds old. Numbering the beacons so that each counts as new, dating the records, estimating a
+  seconds old. That a listener counts each next beacon as new, dating the records, estimating a
   link's quality and breaking ties are only tested.
 - After a move, it sends only to neighbors whose beacons it has heard since. It keeps its queue and
   its notice, and still knows a retry. The move changes no other radio.
+- After a restart too, it sends only to neighbors whose beacons it has heard since. It keeps its
+  queue and its notice, and has no blanks, no stuck turns and no record of a transfer. The restart
+  changes no other node, no sensor and no outage.
+- After a restart it sends a beacon at its first chance, numbered straight after its last. That its
+  neighbors then keep their estimates of the link is only tested.
 - It skips a beacon only while its last one is under 10 seconds old, and the readings, blanks and
   role in that beacon, and in each acknowledgment since, are still true.
 - No queue outgrows its capacity. A full or departing radio refuses a transfer, without
   acknowledging it or changing at all. Any other acknowledges it, and queues the reading unless it
-  already holds it, or it's a retry of the last transfer that it accepted from that sender.
+  already holds it, or it's a retry of the last transfer that it accepted from that sender, with no
+  restart since.
 - No radio holds the same reading twice. One that's sent again keeps its place in the queue.
 - Sending leaves a reading in the queue. An acknowledgment removes only the first reading, and only
   if it names that reading's ticket. No ticket is given twice.
@@ -170,9 +197,9 @@ as a reading), and writing the report and the CSV are only tested.
 file or outside randomness, so the same scenario and seed give the same report.
 
 **Checked at run time,** with a panic: no node's id is used twice, a sensor never gives its radio a
-reading that it already holds, and a link that carries a transfer or an acknowledgment ends at a node
-that's in the yard. `--containers` checks that a reefer's deliveries are in time order, and that
-neither they nor its notice come before its arrival.
+reading that it already holds, only a radio in the yard is restarted, and a link that carries a
+transfer or an acknowledgment ends at a node that's in the yard. `--containers` checks that a
+reefer's deliveries are in time order, and that neither they nor its notice come before its arrival.
 
 **Only tested:** that steel blocks links, against a separate geometric model, while stacks move and
 containers leave; that readings arrive, and find ways around walls; that with blanks a deep block is
