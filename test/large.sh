@@ -1,6 +1,6 @@
 #!/bin/sh
-# Runs the built program on a terminal's worth of containers, with a crane move every minute, and
-# checks the report against the gateways' output. HOURS sets the length of the run.
+# Runs the built program on a terminal's worth of containers, with a crane move and a restart every
+# minute, and checks the report against the gateways' output. HOURS sets the length of the run.
 set -e
 
 awk -v hours="${HOURS:-2}" 'BEGIN {
@@ -17,6 +17,7 @@ awk -v hours="${HOURS:-2}" 'BEGIN {
     at = "at " minute "m"
     spot = minute * 7 % 4 * 9 + minute * 5 % 7 "," minute % 3 * 6 + minute * 3 % 11 % 4
     print at, "move C" 500 + minute * 37 % 500, "to", spot
+    print at, "restart C" 500 + minute * 41 % 500
     if (minute % 5 == 0 && minute < 2500) {
       print at, "depart C" minute / 5, "in 20s"
       print at, (minute % 10 ? "reefers" : "boxes"), spot, "N" minute
