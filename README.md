@@ -134,14 +134,23 @@ src/yard.stet and network.stet are the world that they run in.
 
 ## What's checked
 
-The proofs cover calls that return. They don't rule out a panic, or show that a reading ever reaches
-a gateway.
+The proofs cover what the nodes (the radios and gateways) do when they're called. They don't rule out
+a panic, or show that a reading ever reaches a gateway. **That the simulation makes the right calls is
+only tested:** that it gives each node the scenario's settings, the right time and its turns, plays
+each event when it's due, departures included, and passes on the frames that it should.
 
-**Proved for the whole network,** of any size, however frames are lost, repeated, delayed or
-reordered. The proof needs the simulation not to make up a reading, a ticket or an advert in a
-frame, and that's proved too.
-- No reading vanishes. Once it's queued, it's in the combined output, in a radio's queue, or was
-  aboard a container when that left.
+Some words that are used below:
+- A node *advertises* its counts of readings and blanks, and whether it's a gateway, a staying radio
+  or a departing one. It does so in each acknowledgment, and in *beacons* to all its neighbors.
+- A radio's *record* of a neighbor is what it last heard that neighbor advertise.
+- A radio is *departing* once `depart` has given it *notice*, and *staying* until then.
+- A *ticket* is the number that a radio gives a reading in its queue. A transfer and its
+  acknowledgment carry it.
+
+### Proved for the whole network
+These hold at any size, however frames are lost, repeated, delayed or reordered.
+- No reading vanishes. Once it's queued, it's in the gateways' combined output, in a radio's queue,
+  or was aboard a container when that left. One that its own radio has no room for is never queued.
 - The combined output lists each reading that reached a gateway, and lists it once, with the gateway
   and the time of its first arrival. Every reading there is one that its own radio queued, with the
   same temperature.
@@ -149,54 +158,71 @@ frame, and that's proved too.
   a copy is in the yard, and otherwise to the last container that left with one. That each is
   counted just once is only tested.
 - A blank that arrives changes no radio's readings or its room for more, and is never listed.
-- The readings, blanks and role that a radio has on record for a neighbor were advertised by that
-  neighbor, and were true then. They may be out of date, and an acknowledgment that came late would
-  replace a newer record, since it has no sequence number. The simulation never delays a frame.
+- Each record of a neighbor is something that it advertised, and was true then. It may be out of
+  date. An acknowledgment that came late would even replace a newer record, since it has no sequence
+  number, but the simulation never delays a frame.
 
-**Proved for each radio,** in every state. That the simulation gives each radio the scenario's
-settings, its turns, its moves, its restarts and its notice at the right times, and passes on the
-frames that it should, is only tested.
-- A radio that isn't departing sends a reading or a blank only when its backlog, less the one on
-  record for the neighbor, exceeds the link's penalty as NOTES.md defines it. A reading goes only to
-  a neighbor that's on record as having room, and a blank only from a radio with no reading. If any
-  staying neighbor qualifies it does send, to one with the greatest weighted drop.
+### Proved for each radio
+**Sending**
+- A staying radio sends a reading or a blank only when its backlog, less the one on record for the
+  neighbor, exceeds the link's penalty as NOTES.md defines it. A reading goes only to a neighbor
+  that's on record as having room, and a blank only from a radio with no reading.
+- If any staying neighbor or gateway qualifies it does send, to one where the drop in backlog, times
+  the link's quality, is greatest.
+- A departing radio takes on nothing more. It offers a reading whenever it has one and knows of a
+  gateway or a staying neighbor with room. It picks one whose free room, times the link's quality, is
+  greatest.
+- Sending leaves a reading in the queue. An acknowledgment removes only the first reading, and only
+  if it names that reading's ticket. No ticket is given twice.
+
+**Receiving**
+- No queue outgrows its capacity. A full or departing radio refuses a reading, without acknowledging
+  it or changing at all.
+- Any other radio acknowledges the reading. It queues it too, unless it already holds it, or this is
+  a retry of the last transfer that it accepted from that sender and it hasn't restarted since.
+- No radio holds the same reading twice. One that's sent again keeps its place in the queue.
+
+**Blanks**
 - It makes blanks exactly when its stuck turns reach `patience`, and never without that setting. It
   makes enough for a neighbor to qualify, and one fewer wouldn't do.
 - Otherwise its blanks change only when it sends one, receives one while it's staying, or drops them
   all on a move, a restart or notice. None of that changes its queue.
-- It has one record for each neighbor, which takes the advert from each new beacon, and from each
-  acknowledgment while the neighbor is known. It considers every neighbor whose record is at most 40
-  seconds old. That a listener counts each next beacon as new, dating the records, estimating a
-  link's quality and breaking ties are only tested.
-- After a move, it sends only to neighbors whose beacons it has heard since. It keeps its queue and
-  its notice, and still knows a retry. The move changes no other radio.
-- After a restart too, it sends only to neighbors whose beacons it has heard since. It keeps its
-  queue and its notice, and has no blanks, no stuck turns and no record of a transfer. The restart
-  changes no other node, no sensor and no outage.
-- After a restart it sends a beacon at its first chance, numbered straight after its last. That its
-  neighbors then keep their estimates of the link is only tested.
-- It skips a beacon only while its last one is under 10 seconds old, and the readings, blanks and
-  role in that beacon, and in each acknowledgment since, are still true.
-- No queue outgrows its capacity. A full or departing radio refuses a transfer, without
-  acknowledging it or changing at all. Any other acknowledges it, and queues the reading unless it
-  already holds it, or it's a retry of the last transfer that it accepted from that sender, with no
-  restart since.
-- No radio holds the same reading twice. One that's sent again keeps its place in the queue.
-- Sending leaves a reading in the queue. An acknowledgment removes only the first reading, and only
-  if it names that reading's ticket. No ticket is given twice.
-- A departing radio takes on nothing more. It offers a reading whenever it has one and knows of a
-  staying neighbor with room, to one whose free room, weighted by link quality, is greatest.
 
-**Proved for the report:** a percentile is the smallest value that's at least as large as that share
-of the values, and radios are ranked by their time full and then by their peak. Given a reefer's
-deliveries, its arrival and its notice, `stalest_s` is the greatest age of its news. Finding those,
-which percentiles and radios are shown, the counters behind the figures (so that none counts a blank
-as a reading), and writing the report and the CSV are only tested.
+**Moves and restarts**
+- After either, it sends only to neighbors whose beacons it has heard since. It keeps its queue and
+  its notice, and has no blanks or stuck turns. No other node changes.
+- After a move, it still knows a retry of a transfer that it accepted.
+- After a restart, it remembers no transfer that it accepted, and awaits no acknowledgment. It sends a
+  beacon at its first chance, numbered straight after its last. A restart changes no sensor, and ends
+  no outage.
 
-**Checked by the compiler:** reading a scenario, playing it and composing the output use no clock,
+**Knowing its neighbors**
+- It skips a beacon only while its last one is under 10 seconds old, and all that it advertised then
+  or since is still true.
+- It has at most one record of each neighbor. A beacon makes that record, or updates it unless the
+  beacon is late or a repeat. An acknowledgment only updates it.
+- On its turn, it considers each of its records that's at most 40 seconds old.
+
+The rules for sending and for blanks go by those records, and **the rest of keeping them is only
+tested:** that each next beacon counts as new, that a record is rightly dated, that a neighbor is
+forgotten neither too soon nor too late, and the estimate of a link's quality, including that it
+survives the neighbor's restart. So is breaking a tie between neighbors.
+
+### Proved for the report
+- A percentile is the smallest value that's at least as large as that share of the values.
+- Radios are ranked by their time full, and then by their peak queue.
+- Given a reefer's deliveries, its arrival and its notice, `stalest_s` is the greatest age of its
+  news.
+
+The rest is only tested: gathering the values for these, which percentiles and radios are shown, the
+counters behind the figures (so that none counts a blank as a reading), and writing the report and
+the CSV.
+
+### Checked in other ways
+**By the compiler:** reading a scenario, playing it and composing the output use no clock,
 file or outside randomness, so the same scenario and seed give the same report.
 
-**Checked at run time,** with a panic: no node's id is used twice, a sensor never gives its radio a
+**At run time,** with a panic: no node's id is used twice, a sensor never gives its radio a
 reading that it already holds, only a radio in the yard is restarted, and a link that carries a
 transfer or an acknowledgment ends at a node that's in the yard. `--containers` checks that a
 reefer's deliveries are in time order, and that neither they nor its notice come before its arrival.
