@@ -973,3 +973,149 @@ test "a radio with patience is restarted while it's switched off" {
 
     """
 }
+
+test "a container whose notice runs out as the run ends leaves with its readings" {
+  yard = """
+    reefers 0,0 A
+    at 59m depart A in 60s
+    """
+  expect report_of(yard, seed: 1) == """
+    Readings
+      taken                 59
+      delivered              0
+      still queued           0
+      left undelivered      16
+      no room in own radio  43
+
+    Delays
+      median               -
+      95th percentile      -
+      longest              -
+      oldest still queued  -
+
+    Traffic
+      transfers sent              0
+      refused by full radios      0
+      acknowledgments lost        0
+      copies dropped at gateways  0
+
+    Timeline
+      from  delivered  median delay  queued at end
+        0s          0             -              5
+        5m          0             -             10
+       10m          0             -             15
+       15m          0             -             16
+       20m          0             -             16
+       25m          0             -             16
+       30m          0             -             16
+       35m          0             -             16
+       40m          0             -             16
+       45m          0             -             16
+       50m          0             -             16
+       55m          0             -             16
+
+    Most congested radios
+      radio  peak queue  full for  refused  no room for own
+      A              16    44m44s        0               43
+
+    Departures
+      container  left at  held  handed off  undelivered
+      A               1h    16           0           16
+
+    Readings that left undelivered
+      aboard  reading of  taken at
+      A       A                16s
+      A       A              1m16s
+      A       A              2m16s
+      A       A              3m16s
+      A       A              4m16s
+      A       A              5m16s
+      A       A              6m16s
+      A       A              7m16s
+      A       A              8m16s
+      A       A              9m16s
+      A       A             10m16s
+      A       A             11m16s
+      A       A             12m16s
+      A       A             13m16s
+      A       A             14m16s
+      A       A             15m16s
+
+    """
+}
+
+test "containers that leave as the run ends are still in the timeline, and a later one stays" {
+  yard = """
+    run 12s
+    interval 1s
+    penalty 99
+    gateway G 0,0 tier 1
+    reefers 1,0 A
+    reefers 10,0 B
+    reefers 11,0 C
+    reefers 20,0 D
+    outage G for 7s
+    at 3s depart D in 10s
+    at 4s depart B in 8s
+    at 4s lose-acks 100% for 8s
+    at 4s outage G for 7s
+    at 4s depart A in 8s
+    """
+  expect report_of(yard, seed: 1) == """
+    Readings
+      taken                 23
+      delivered              1
+      still queued          16
+      left undelivered       6
+      no room in own radio   0
+
+    Delays
+      median               11s
+      95th percentile      11s
+      longest              11s
+      oldest still queued  12s
+
+    Traffic
+      transfers sent              9
+      refused by full radios      0
+      acknowledgments lost        9
+      copies dropped at gateways  0
+
+    Timeline
+      from  delivered  median delay  queued at end
+        0s          0             -              4
+        1s          0             -              8
+        2s          0             -             12
+        3s          0             -             15
+        4s          0             -             17
+        5s          0             -             18
+        6s          0             -             19
+        7s          0             -             20
+        8s          0             -             21
+        9s          0             -             22
+       10s          0             -             23
+       11s          1           11s             24
+
+    Most congested radios
+      radio  peak queue  full for  refused  no room for own
+      C              13        0s        0                0
+      A               4        0s        0                0
+      B               4        0s        0                0
+      D               3        0s        0                0
+
+    Departures
+      container  left at  held  handed off  undelivered
+      B              12s     4           0            3
+      A              12s     4           0            3
+
+    Readings that left undelivered
+      aboard  reading of  taken at
+      B       B                 1s
+      B       B                 2s
+      B       B                 3s
+      A       A                 1s
+      A       A                 2s
+      A       A                 3s
+
+    """
+}
