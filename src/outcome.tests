@@ -1,3 +1,5 @@
+import random
+import ./frames { NodeId }
 import ./random_yards { random_scenario }
 import ./scenario { parse }
 
@@ -65,4 +67,27 @@ test "in any yard, each reading ends up in exactly one place" (seed: Int, has_pa
   expect accounted.size == outcome.network.nodes.stored.size
   expect Set.of(accounted) == Set.of(outcome.network.nodes.stored)
   expect Set.of(accounted).size == accounted.size
+}
+
+test "in any yard, the reefers that have left are those whose notice runs out by the run's end" (
+  seed: Int,
+  has_patience: Bool,
+) {
+  // The run ends at 180s, and the late reefers are due to leave within two seconds of that.
+  var rng = random.new(seed), text = random_scenario(seed, has_patience)
+  for at in 170..=178 {
+    text += "at {at}s reefers {rng.between(1, 5)},{rng.below(3)} L{at}\n"
+    text += "at {at}s depart L{at} in {rng.between(178, 182) - at}s\n"
+  }
+
+  outcome = play(parse(text), seed)
+  nodes = outcome.network.nodes
+  var due = List<(NodeId, Seconds)>()
+  for event in outcome.network.scenario.events {
+    :leave(id) = event.action else continue
+    expect nodes.is_present(id) == (event.at > 180)
+    if event.at <= 180 { due.push((id, event.at)) }
+  }
+
+  expect nodes.departures.map(each => (each.container, each.at)) == due
 }
