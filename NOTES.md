@@ -25,6 +25,7 @@
 11. A radio makes blanks exactly when its stuck turns reach `patience`, and no more than it needs.
     Without `patience` there are no blanks.
 12. A restart leaves the radio's queued readings as they were, and changes no other node.
+13. Every container whose notice runs out by the run's end has left.
 
 ## Other rules
 - A radio sends its readings in the order that it queued them. A tie between neighbors goes to the
@@ -68,6 +69,7 @@
   ends. It's put down to the last container that left with a copy.
 - Delays cover delivered readings, up to their first arrival. The timeline's and the departures'
   queue figures count copies, and the totals under "Readings" don't.
+- A container that leaves just as a period ends, even the last, is in that period's `queued at end`.
 - In `--containers`, a reading that's delivered at or after its container's notice counts as
   delivered, but doesn't change `stalest_s`. News goes on aging while a radio is switched off.
 - The report names the five radios that were full for longest, with ties going to the higher peak.
@@ -75,5 +77,4 @@
 - A gateway needs a spot that no stack ever uses. A name can't be reused, even after a departure.
 - `at` as a name is a mistake in the scenario. `At`, `at1` and `5m` are legal names.
 - If a setting is given twice, the later line wins. Numbers, and times in seconds, are below 2^32.
-- An `at` line at or after the end of the run is refused. A container whose notice lasts to the end
-  of the run, or beyond, is still in the yard.
+- An `at` line at or after the end of the run is refused.

@@ -48,7 +48,7 @@ time order. Nothing can be named `at`.
 | `reefers X,Y NAME...` | Containers with radios are put on a stack, lowest first |
 | `boxes X,Y NAME...` | The same, for plain steel containers |
 | `move NAME to X,Y` | A crane moves a container to the top of a stack. Any above it come down a tier. Its radio forgets its neighbors, and may wait 10 seconds to hear another radio |
-| `depart NAME in TIME` | A container hands off its readings for that long, and then leaves |
+| `depart NAME in TIME` | A container hands off its readings for that long, and then leaves, even if the run ends just then. With longer notice, it's still in the yard |
 | `outage NAME for TIME` | A radio or a gateway is switched off |
 | `restart NAME` | A reefer's radio [reboots](#restarts), and keeps its queued readings |
 | `noise N% for TIME` | That share of all frames is lost |

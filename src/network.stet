@@ -66,7 +66,8 @@ pub fn Network.run_until(edit self, time: Seconds) {
   }
 }
 
-fn Network.apply_events(edit self) {
+// Plays the events that are due by now. Each second begins with this, and the run ends with it.
+pub fn Network.apply_events(edit self) {
   var changed = Set<Spot>()
   while @scenario.events.get(@events_done) is some(event) and event.at <= @now {
     @apply(event.action, edit changed)

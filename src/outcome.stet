@@ -60,6 +60,9 @@ pub fn play(take scenario: Scenario, seed: Int) -> Outcome uses nothing {
     periods.push(Period { start, delays, queued: network.nodes.queued().size })
   }
 
+  // A container whose notice runs out just now leaves after the last period, which still counts it.
+  network.apply_events()
+
   var outcome = Outcome { network, periods, still_queued: [], left_with: [] }
   outcome.trace_undelivered()
   outcome
