@@ -79,6 +79,7 @@ test "a reading that's sent again after an outage isn't queued twice" (seed: Int
       still queued          20
       left undelivered       0
       no room in own radio   0
+      missed in outages      8
 
     Delays
       median                 -
@@ -195,6 +196,7 @@ test "a radio that's moved while it's switched off sends nothing to its old gate
       still queued          3
       left undelivered      0
       no room in own radio  0
+      missed in outages     3
 
     Delays
       median               0s
@@ -488,6 +490,7 @@ test "a row with patience, a high penalty and two outages" {
       still queued           1
       left undelivered       0
       no room in own radio   7
+      missed in outages      1
 
     Delays
       median                2s
@@ -1116,6 +1119,131 @@ test "containers that leave as the run ends are still in the timeline, and a lat
       A       A                 1s
       A       A                 2s
       A       A                 3s
+
+    """
+}
+
+test "the readings that an outage prevents are reported as missed" {
+  yard = """
+    gateway G 0,0 tier 1
+    reefers 1,0 A
+    outage A for 59m
+    """
+  expect report_of(yard, seed: 1) == """
+    Readings
+      taken                  1
+      delivered              1
+      still queued           0
+      left undelivered       0
+      no room in own radio   0
+      missed in outages     59
+
+    Delays
+      median               0s
+      95th percentile      0s
+      longest              0s
+      oldest still queued   -
+
+    Traffic
+      transfers sent              1
+      refused by full radios      0
+      acknowledgments lost        0
+      copies dropped at gateways  0
+
+    Timeline
+      from  delivered  median delay  queued at end
+        0s          0             -              0
+        5m          0             -              0
+       10m          0             -              0
+       15m          0             -              0
+       20m          0             -              0
+       25m          0             -              0
+       30m          0             -              0
+       35m          0             -              0
+       40m          0             -              0
+       45m          0             -              0
+       50m          0             -              0
+       55m          1            0s              0
+
+    Most congested radios
+      radio  peak queue  full for  refused  no room for own
+      A               1        0s        0                0
+
+    Departures
+      none
+
+    Readings that left undelivered
+      none
+
+    """
+}
+
+test "a reading is missed once in overlapping outages, and none comes due after notice" {
+  yard = """
+    run 24s
+    interval 1s
+    capacity 4
+    gateway G 0,0 tier 1
+    reefers 1,0 A
+    reefers 10,0 B
+    at 2s outage A for 5s
+    at 4s outage A for 5s
+    at 6s outage B for 10s
+    at 9s depart B in 3s
+    at 12s outage G for 2s
+    at 22s outage A for 1h
+    """
+  expect report_of(yard, seed: 1) == """
+    Readings
+      taken                 21
+      delivered             13
+      still queued           2
+      left undelivered       4
+      no room in own radio   2
+      missed in outages     12
+
+    Delays
+      median               2s
+      95th percentile      2s
+      longest              2s
+      oldest still queued  4s
+
+    Traffic
+      transfers sent              15
+      refused by full radios       0
+      acknowledgments lost         0
+      copies dropped at gateways   0
+
+    Timeline
+      from  delivered  median delay  queued at end
+        0s          2            0s              2
+        2s          0             -              4
+        4s          0             -              4
+        6s          0             -              4
+        8s          1            0s              4
+       10s          2            0s              4
+       12s          0             -              2
+       14s          2            2s              2
+       16s          2            2s              2
+       18s          2            2s              2
+       20s          2            2s              2
+       22s          0             -              2
+
+    Most congested radios
+      radio  peak queue  full for  refused  no room for own
+      B               4        9s        0                2
+      A               3        0s        0                0
+
+    Departures
+      container  left at  held  handed off  undelivered
+      B              12s     4           0            4
+
+    Readings that left undelivered
+      aboard  reading of  taken at
+      B       B                 0s
+      B       B                 1s
+      B       B                 2s
+      B       B                 3s
 
     """
 }
