@@ -1,5 +1,8 @@
-// Each of these yards has only perfect links, so its figures can be worked out by hand.
+// A yard here that isn't random has only perfect links, so its figures can be worked out by hand.
+import random
+import ./frames { ReadingId }
 import ./outcome { play }
+import ./random_yards { random_scenario }
 import ./scenario { parse }
 
 const beside_gateway = "interval 1s\ngateway G 0,0 tier 1\nreefers 1,0 A\n"
@@ -78,4 +81,37 @@ test "the CSV has each delivery's container, times, temperature and gateway" (se
 
   expect rows_of(readings(outcome)) == expected
   expect ["A,", "B,", "C,"].all(start => expected.any(row => row.starts_with(start)))
+}
+
+// Returns the readings that come due, which are all queued if no radio is ever off or full.
+fn due_readings(yard: Str, seed: Int) -> List<ReadingId> {
+  lines = yard.lines().filter(line => not line.contains("outage") and not line.contains("capacity"))
+  play(parse("capacity 9999\n{lines.join("\n")}"), seed).network.nodes.stored
+}
+
+test "in any yard, each reading that comes due is counted once, as taken or as missed" (
+  seed: Int,
+  has_patience: Bool,
+) {
+  // A late reefer's outages may overlap each other, its notice and the run's end.
+  var rng = random.new(seed), yard = random_scenario(seed, has_patience)
+  yard += "at 165s reefers 1,0 Late\n"
+  for at in 165..180 {
+    if rng.chance(0.2) { yard += "at {at}s outage Late for {rng.below(9)}s\n" }
+    if at == 172 and rng.chance(0.5) { yard += "at {at}s depart Late in 9s\n" }
+  }
+
+  outcome = play(parse(yard), seed)
+  due = due_readings(yard, seed)
+  missed = due.count(
+    id => outcome.network.scenario.events.any(
+      event => event.action is :outage(off, until)
+        and off == id.origin
+        and event.at <= id.taken_at < until
+    )
+  )
+
+  rows = rows_of(fates(outcome))
+  expect rows[0] == "taken {due.size - missed}"
+  expect rows[5..].join("\n") == if missed > 0 { "missed in outages {missed}" } else { "" }
 }
