@@ -26,6 +26,7 @@
     Without `patience` there are no blanks.
 12. A restart leaves the radio's queued readings as they were, and changes no other node.
 13. Every container whose notice runs out by the run's end has left.
+14. Each reading that comes due is counted once, as taken or as missed in an outage.
 
 ## Other rules
 - A radio sends its readings in the order that it queued them. A tie between neighbors goes to the
@@ -62,7 +63,7 @@
 - A departing container stops measuring when it gets notice. It hands off to the neighbor whose free
   room, weighted by link quality, is greatest, and a gateway counts as an empty radio. It doesn't
   prefer a gateway, which on a weak link with short notice would lose more readings than it saves.
-- A radio that's switched off takes no readings, but keeps its queue.
+- A radio that's switched off keeps its queue.
 - A container's first reading comes at a random moment in its first interval. Temperatures are
   random, from -19 to -17 °C.
 - A reading has "left undelivered" only if no gateway got it and no copy is in the yard when the run

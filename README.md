@@ -58,6 +58,10 @@ Each container fills one cubic cell. A frame travels up to 4 cells in a straight
 container in the way stops it. All frames arrive across 1 cell, falling to 55% across 4. A radio
 makes at most one transfer a second. Frames don't collide.
 
+A reading that comes due while its container's radio is switched off is missed. The report's Readings
+end with `missed in outages` if there are any. They aren't `taken`, and neither CSV counts them. None
+comes due from a container's notice on.
+
 Some results may surprise you:
 - **A diagonal wall leaks.** Frames pass where containers meet at an edge or a corner, so even a
   reefer with steel on every side and on top can reach a gateway.

@@ -24,6 +24,7 @@ pub type Network {
   pub readonly now: Seconds = 0,
   pub readonly nodes: Nodes,
   pub readonly congestion: List<Congestion>,
+  pub readonly missed_in_outages: Size = 0,  // readings that came due while their radio was off
   pub readonly transfers_sent: Size = 0,
   pub readonly acks_lost: Size = 0,
   pub readonly blanks_made: BlankCount = 0,
@@ -173,7 +174,11 @@ fn Network.take_readings(edit self) {
     edit sensor = @sensors[id] else continue
     if sensor.next_reading_at != @now { continue }
     sensor.next_reading_at += @scenario.interval
-    if is_down { continue }
+    if is_down {
+      @missed_in_outages += 1
+      continue
+    }
+
     reading = Reading {
       id: ReadingId { origin: id, taken_at: @now },
       tenths_celsius: i16(sensor.rng.between(-190, -170)),

@@ -45,17 +45,17 @@ pub fn containers(outcome: Outcome) -> Text uses nothing {
 
 fn fates(outcome: Outcome) -> Text {
   skipped = outcome.network.congestion.sum(radio => radio.skipped)
-  section(
-    "Readings",
-    [:left, :right],
-    [
-      ["taken", "{outcome.network.nodes.stored.size + skipped}"],
-      ["delivered", "{outcome.network.nodes.ledger.deliveries.size}"],
-      ["still queued", "{outcome.still_queued.size}"],
-      ["left undelivered", "{outcome.left_with.sum(ids => ids.size)}"],
-      ["no room in own radio", "{skipped}"],
-    ],
-  )
+  missed = outcome.network.missed_in_outages
+  var rows: List<List<Text>> = [
+    ["taken", "{outcome.network.nodes.stored.size + skipped}"],
+    ["delivered", "{outcome.network.nodes.ledger.deliveries.size}"],
+    ["still queued", "{outcome.still_queued.size}"],
+    ["left undelivered", "{outcome.left_with.sum(ids => ids.size)}"],
+    ["no room in own radio", "{skipped}"],
+  ]
+  if missed > 0 { rows.push(["missed in outages", "{missed}"]) }
+
+  section("Readings", [:left, :right], rows)
 }
 
 fn delays(outcome: Outcome) -> Text {
