@@ -242,3 +242,29 @@ test "--readings shows that a restarted radio kept its readings, in order" with 
     expect run_command("--seed 1 --readings", input) == CommandResult { stdout }
   })
 }
+
+test "a `#` inside a word is a mistake, and there's no report" with scenarios {
+  (line, word, input) =
+    each((2, "C#1", "gateway G 0,0 tier 1\nreefers 2,0 C#1 C#2\n"), (1, "2h#", "run 2h# note\n"))
+  with_tool(() => {
+    message = "a `#` can't be inside a word, as in {word}"
+    expect run_command("", input)
+      == CommandResult { exit_code: 1, stderr: "reefers: line {line}: {message}\n" }
+  })
+}
+
+test "a comment begins a line or follows white space, and may hold a `#`" with scenarios {
+  input = """
+    #Bay#7
+    run 10s # not#2
+    interval 1s\t#tab
+      # indented
+    gateway G 0,0 tier 1
+    reefers 1,0 A #B
+
+    """
+  with_tool(() => {
+    expect run_command("--containers", input)
+      == CommandResult { stdout: "container,taken,delivered,stalest_s\nA,10,10,1\n" }
+  })
+}
