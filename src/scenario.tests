@@ -128,3 +128,55 @@ test "in every kind of event, `at TIME` is accepted at the start and refused any
   misplaced = "{words[..place].join(" ")} at 5m {words[place..].join(" ")}"
   expect mistake_in("{each("", "at 1m ")}{misplaced}").starts_with("3: ")
 }
+
+type Meaning = read(Scenario) | refused(Mistake)
+
+fn meaning_of(text: Str) -> Meaning {
+  :read(parse(text) catch e { return :refused(e) })
+}
+
+const every_kind_of_line: List<Text> = [
+  "run 2h",
+  "interval\t90s",
+  "  capacity 15 ",
+  "penalty\u{c}0",
+  "patience 10s",
+  "",
+  "gateway G1 0,0 tier 3",
+  "reefers 1,0 A1 B22",
+  "boxes 2,0 W-1 W-2",
+  "at 1m depart A1 in 2m",
+  "at 2m move A1 to 2,7",
+  "at 3m outage G1 for 5s",
+  "at 3m restart B22",
+  "at 4m noise 10% for 5s",
+  "at 4m lose-acks 10% for 5s",
+]
+
+// Returns the scenario above, with another line in place of one of them.
+fn with_line(index: Int, line: Str) -> Text {
+  var lines = copy every_kind_of_line
+  lines[index] = line
+  lines.join("\n")
+}
+
+test "wherever a `#` is put, it begins a comment between words, or its whole word is refused" {
+  index = each(0..every_kind_of_line.size)
+  line = every_kind_of_line[index]
+  at = each(0..=line.size)
+  (before, after) = (line[..at], line[at..])
+  meaning = meaning_of(with_line(index, "{before}#{after}"))
+  if at == 0 or line[at - 1].is_space() {
+    expect meaning == meaning_of(with_line(index, before))
+  } else {
+    word = "{before}#{after}".words().first_where(each => each.has('#')) else panic("it's there")
+    message = "a `#` can't be inside a word, as in {word}"
+    expect meaning == :refused(Mistake { line_number: index + 1, message })
+  }
+}
+
+test "a comment may hold anything" (text: Text) {
+  comment = "#{text.replace("\r", "").replace("\n", "")} C#1 ##"
+  commented = every_kind_of_line.map(line => "{comment}\n{line} {comment}").join("\n")
+  expect meaning_of(commented) == :read(parse(every_kind_of_line.join("\n")))
+}
