@@ -30,9 +30,12 @@ about 20 seconds.
 
 ## Scenarios
 
-Each line is a setting or an event, and `#` begins a comment. A time is like `90s`, `5m` or `2h`, and
-a spot is `X,Y`. An event happens at the start, unless its line begins with `at TIME`. Lines go in
-time order. Nothing can be named `at`.
+Each line is a setting or an event. A time is like `90s`, `5m` or `2h`, and a spot is `X,Y`. An event
+happens at the start, unless its line begins with `at TIME`. Lines go in time order. Nothing can be
+named `at`.
+
+A `#` at the start of a line, or after white space, begins a comment, which may hold anything. Any
+other `#` is a mistake, as in `C#1` or `run 2h# note`.
 
 | Setting | Default | |
 |-|-|-|

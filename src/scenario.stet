@@ -40,14 +40,33 @@ data BadLine { message: Text }
 pub fn parse(text: Str) -> Scenario uses nothing {
   var parser = Parser {}
   for index, line in text.lines() {
-    (content, _) = line.cut('#')
-    parser.read_line(content.words().list()) catch e {
+    parser.read_line(before_comment(line.words().list())) catch e {
       fail Mistake { line_number: index + 1, message: e.message }
     }
   }
 
   parser.scenario.events.sort_by(event => event.at)
   parser.scenario
+}
+
+// A comment begins with a word that begins with `#`, so it can't cut one short.
+fn before_comment(words: [Str]) -> [Str] {
+  claim fails == any at, word in words {
+    word.has('#') and words[..at + 1].all(each => not each.starts_with("#"))
+  }
+
+  claim if succeeds {
+    result.is_prefix_of(words)
+      and result.all(word => not word.has('#'))
+      and (result.size == words.size or words[result.size].starts_with("#"))
+  }
+
+  at = words.find_where(word => word.has('#')) else return words
+  if not words[at].starts_with("#") {
+    fail BadLine { message: "a `#` can't be inside a word, as in {words[at]}" }
+  }
+
+  words[..at]
 }
 
 type Parser {
