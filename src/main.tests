@@ -268,3 +268,19 @@ test "a comment begins a line or follows white space, and may hold a `#`" with s
       == CommandResult { stdout: "container,taken,delivered,stalest_s\nA,10,10,1\n" }
   })
 }
+
+test "a CR alone ends a line and its comment" with scenarios {
+  input = "# A small yard\rrun 10s\rinterval 1s # each second\rgateway G 0,0 tier 1\r"
+    + "reefers 1,0 A\rreefers 9,0 B\r"
+  with_tool(() => {
+    expect run_command("--containers", input)
+      == CommandResult { stdout: "container,taken,delivered,stalest_s\nA,10,10,1\nB,10,0,10\n" }
+  })
+}
+
+test "a message's line number counts every kind of line ending" with scenarios {
+  with_tool(() => {
+    expect run_command("", input: "run 10m\r\n# the yard\rreefers 1,0 A\n\rat 1m move Z to 2,0\r\n")
+      == CommandResult { exit_code: 1, stderr: "reefers: line 5: nothing named Z has arrived\n" }
+  })
+}
