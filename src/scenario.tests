@@ -1,3 +1,5 @@
+import random
+
 const sample = """
   run 2h        # A comment.
   interval 90s
@@ -179,4 +181,33 @@ test "a comment may hold anything" (text: Text) {
   comment = "#{text.replace("\r", "").replace("\n", "")} C#1 ##"
   commented = every_kind_of_line.map(line => "{comment}\n{line} {comment}").join("\n")
   expect meaning_of(commented) == :read(parse(every_kind_of_line.join("\n")))
+}
+
+// `is_wrong` puts a mistake on the last line, whose number then has to be right.
+test "a scenario means the same whichever line endings it has" (seed: Int, is_wrong: Bool) {
+  var rng = random.new(seed), lines = List<Text>()
+  for line in every_kind_of_line {
+    while rng.chance(0.4) {
+      lines.push(if rng.chance(0.5) { "" } else { "# note" })
+    }
+
+    lines.push(if rng.chance(0.3) { "{line} # note" } else { line })
+  }
+
+  if is_wrong { lines.push("at 5m fly A1") }
+  var text = if rng.chance(0.2) { "\u{feff}" } else { "" }
+  for index, line in lines {
+    text += line
+    if index == lines.size - 1 and rng.chance(0.5) { break }
+
+    // An LF straight after a CR would be part of the same ending.
+    text += ["\r", "\r\n", "\n"][rng.below(if text.ends_with("\r") { 2 } else { 3 })]
+  }
+
+  expect meaning_of(text)
+    == if is_wrong {
+      Meaning.refused(Mistake { line_number: lines.size, message: "unknown word: fly" })
+    } else {
+      :read(parse(every_kind_of_line.join("\n")))
+    }
 }
