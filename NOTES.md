@@ -27,7 +27,7 @@
 12. A restart leaves the radio's queued readings as they were, and changes no other node.
 13. Every container whose notice runs out by the run's end has left.
 14. Each reading that comes due is counted once, as taken or as missed in an outage.
-15. No comment in a scenario begins inside a word.
+15. A scenario means the same whichever line endings it has, and no comment begins inside a word.
 
 ## Other rules
 - A radio sends its readings in the order that it queued them. A tie between neighbors goes to the

@@ -35,7 +35,8 @@ happens at the start, unless its line begins with `at TIME`. Lines go in time or
 named `at`.
 
 A `#` at the start of a line, or after white space, begins a comment, which may hold anything. Any
-other `#` is a mistake, as in `C#1` or `run 2h# note`.
+other `#` is a mistake, as in `C#1` or `run 2h# note`. A line, and its comment, ends with LF, CR LF or
+CR alone. A scenario may mix them, and the line numbers in messages count them all.
 
 | Setting | Default | |
 |-|-|-|

@@ -39,7 +39,8 @@ data BadLine { message: Text }
 
 pub fn parse(text: Str) -> Scenario uses nothing {
   var parser = Parser {}
-  for index, line in text.lines() {
+  with_only_lf = text.replace("\r\n", "\n").replace("\r", "\n")
+  for index, line in with_only_lf.lines() {
     parser.read_line(before_comment(line.words().list())) catch e {
       fail Mistake { line_number: index + 1, message: e.message }
     }
