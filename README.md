@@ -43,7 +43,7 @@ CR alone. A scenario may mix them, and the line numbers in messages count them a
 | `run TIME` | `1h` | How long to simulate |
 | `interval TIME` | `1m` | The time between a container's readings |
 | `capacity COUNT` | `16` | How many readings a radio can queue |
-| `penalty COUNT` | `1` | The penalty of a perfect link between two radios. At 0, fewer readings wait, but radios pass them back and forth, which makes more traffic and more copies |
+| `penalty COUNT` | `1` | The penalty of a perfect link between two radios. At 0, radios can pass a reading back and forth indefinitely, even with `patience`. See the warning below |
 | `patience TIME` | none | Turns on [blanks](#blanks): how long a radio is stuck before it makes some. It can't be 0 |
 
 | Event | |
@@ -69,6 +69,11 @@ comes due from a container's notice on.
 Some results may surprise you:
 - **A diagonal wall leaks.** Frames pass where containers meet at an edge or a corner, so even a
   reefer with steel on every side and on top can reach a gateway.
+- **At `penalty 0`, radios can pass a reading back and forth indefinitely, even within reach of a
+  gateway, and `patience` doesn't cure this.** A radio that keeps sending is never stuck, so it makes
+  no blanks. That means more traffic and more copies, and readings may arrive late or never. In one
+  yard of two reefers with `patience 10s`, the longest delay grows from 37s to 1h8s. In another, none
+  of a day's 192 readings arrives, though all do at `penalty 1` (test/penalty_zero.sh).
 - **Without `patience`, the last readings wait for newer ones.** A transfer needs a difference in
   backlog, so a radio keeps about `penalty` readings for each hop past the first. They move on only
   when newer ones arrive, which can take many hours if readings are rare.
@@ -102,7 +107,8 @@ Backlogs have to slope toward a gateway. With `patience`, radios build that slop
 are units of backlog that carry no reading. Take a block that's 30 stacks deep, 4 wide and 3 high,
 with a gateway at one end and `interval 15m` (test/deep_block.sh). Over a day, 168 of its 360 reefers
 are never heard, and the median delay is 59 minutes. With `patience 10s` all are heard, and the
-median is 16 seconds.
+median is 16 seconds. That's at the default penalty. Blanks don't ensure that every reefer is heard,
+and at `penalty 0` even one that's within reach of a gateway may never be.
 
 - **A backlog** is a radio's readings plus its blanks, which have no limit. It advertises both.
   Ordinary transfers compare backlogs, but no reading goes to a neighbor that's on record as full.
