@@ -1,9 +1,7 @@
 # Notes
 
 ## Open questions
-- Should a departing container's radio still know of its notice after a restart? The ticket says that
-  it starts afresh but for its readings. It would then take on readings and stop handing off, against
-  rule 5, so it keeps its notice.
+None.
 
 ## Rules that must always hold
 1. No reading vanishes. Once it's queued, it's delivered, still in a queue, or reported as having
@@ -24,7 +22,8 @@
 10. A blank never takes a reading's room or removes one, and is never listed or counted as a reading.
 11. A radio makes blanks exactly when its stuck turns reach `patience`, and no more than it needs.
     Without `patience` there are no blanks.
-12. A restart leaves the radio's queued readings as they were, and changes no other node.
+12. A restart leaves the radio's queued readings and its notice as they were, and changes no other
+    node.
 13. Every container whose notice runs out by the run's end has left.
 14. Each reading that comes due is counted once, as taken or as missed in an outage.
 15. A scenario means the same whichever line endings it has, and no comment begins inside a word.
@@ -57,10 +56,8 @@
   departing, or set down on the same stack. It learns of them from their next beacons, as a new radio
   would. It keeps its queue and its notice, and still knows a retry of a transfer that it accepted.
   No other radio is told, not even one that comes down a tier.
-- A restarted radio goes on numbering its beacons and transfers from where it was. So a neighbor
-  still knows a retry of a transfer that it accepted before the restart, and never takes another
-  reading for one. Several restarts before a beacon call for just one beacon, and if that's lost, it
-  counts against the link like any other.
+- Several restarts before a beacon call for just one beacon, and if that's lost, it counts against
+  the link like any other.
 - A departing container stops measuring when it gets notice. It hands off to the neighbor whose free
   room, weighted by link quality, is greatest, and a gateway counts as an empty radio. It doesn't
   prefer a gateway, which on a weak link with short notice would lose more readings than it saves.

@@ -88,8 +88,10 @@ A radio reboots when its container is unplugged and plugged in again. `restart N
 and happens at the start of its second, in the order of the lines. It's a mistake to restart a box, a
 gateway, or anything that hasn't arrived or has left.
 
-The radio keeps its queued readings, in order, and a departing one goes on handing them off.
-Otherwise it starts afresh:
+The radio keeps its queued readings, in order, and a departing one keeps its notice and goes on
+handing them off. It also goes on numbering its transfers and beacons, so a neighbor still knows a
+retry of a transfer that it accepted, and never takes another reading for one. Otherwise it starts
+afresh:
 - It knows no neighbors, not even gateways, until their next beacons. Another radio's may take 10
   seconds.
 - It has no blanks, and has counted no stuck turns.
