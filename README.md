@@ -225,14 +225,22 @@ forgotten neither too soon nor too late, and the estimate of a link's quality, i
 survives the neighbor's restart. So is breaking a tie between neighbors.
 
 ### Proved for the report
+- When a sensor is given its turn, a reading that's due is counted once: as missed if its radio is
+  switched off, and otherwise as taken. That readings come due at the right times, and that each
+  sensor gets its turns, is only tested.
 - A percentile is the smallest value that's at least as large as that share of the values.
 - Radios are ranked by their time full, and then by their peak queue.
 - Given a reefer's deliveries, its arrival and its notice, `stalest_s` is the greatest age of its
   news.
 
 The rest is only tested: gathering the values for these, which percentiles and radios are shown, the
-counters behind the figures (so that none counts a blank as a reading), and writing the report and
-the CSV.
+other counters behind the figures (so that none counts a blank as a reading), and writing the report
+and the CSV.
+
+### Proved for a scenario
+- Given a line's words, a comment begins at the first that begins with `#`, and no word before it is
+  dropped or cut short. The line is refused if one of those has a `#`. Splitting the text into lines
+  and words is only tested.
 
 ### Checked in other ways
 **By the compiler:** reading a scenario, playing it and composing the output use no clock,
@@ -245,5 +253,6 @@ reefer's deliveries are in time order, and that neither they nor its notice come
 
 **Only tested:** that steel blocks links, against a separate geometric model, while stacks move and
 containers leave; that readings arrive, and find ways around walls; that with blanks a deep block is
-heard; that a container measures at most once a second, so that no two readings share a name; and the
-scenario reader and the faults.
+heard; that a container measures at most once a second, so that no two readings share a name; that
+every container whose notice runs out by the run's end has left; that a scenario means the same
+whichever line endings it has; and the rest of the scenario reader, and the faults.

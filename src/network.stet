@@ -168,25 +168,40 @@ fn Network.new_sensor(self, id: NodeId) -> Sensor {
   Sensor { rng, next_reading_at }
 }
 
+spec fn Network.is_due(self, id: NodeId) -> Bool {
+  @sensors[id] is some(sensor) and sensor.next_reading_at == @now
+}
+
+spec fn Network.taken(self) -> Int { @nodes.stored.size + @congestion.sum(radio => radio.skipped) }
+
 fn Network.take_readings(edit self) {
-  for id in copy @present {
-    is_down = @is_down(id)
-    edit sensor = @sensors[id] else continue
-    if sensor.next_reading_at != @now { continue }
-    sensor.next_reading_at += @scenario.interval
-    if is_down {
-      @missed_in_outages += 1
-      continue
-    }
+  for id in copy @present { @take_reading_if_due(id) }
+}
 
-    reading = Reading {
-      id: ReadingId { origin: id, taken_at: @now },
-      tenths_celsius: i16(sensor.rng.between(-190, -170)),
-    }
+fn Network.take_reading_if_due(edit self, id: NodeId) {
+  // A reading that's due is counted once, as missed if its radio is off, and otherwise as taken.
+  spec was_due = (old self).is_due(id)
+  spec is_off = old @now < (old @down_until)[id]
+  claim @taken() == (old self).taken() + if was_due and not is_off { 1 } else { 0 }
+  claim @missed_in_outages == old @missed_in_outages + if was_due and is_off { 1 } else { 0 }
+  claim not @is_due(id)
 
-    if not @nodes.store(reading) { @congestion[id].skipped += 1 }
-    @note_peak(id)
+  is_down = @is_down(id)
+  edit sensor = @sensors[id] else return
+  if sensor.next_reading_at != @now { return }
+  sensor.next_reading_at += @scenario.interval
+  if is_down {
+    @missed_in_outages += 1
+    return
   }
+
+  reading = Reading {
+    id: ReadingId { origin: id, taken_at: @now },
+    tenths_celsius: i16(sensor.rng.between(-190, -170)),
+  }
+
+  if not @nodes.store(reading) { @congestion[id].skipped += 1 }
+  @note_peak(id)
 }
 
 fn Network.note_peak(edit self, id: NodeId) {
