@@ -1,7 +1,8 @@
 # Notes
 
 ## Open questions
-None.
+- Should a comment be able to hold bytes that aren't UTF-8, such as a Latin-1 `°`? "A comment may
+  hold anything" is taken to mean any text, so such a scenario is refused, with exit code 1.
 
 ## Rules that must always hold
 1. No reading vanishes. Once it's queued, it's delivered, still in a queue, or reported as having
@@ -74,6 +75,7 @@ None.
 - The report names the five radios that were full for longest, with ties going to the higher peak.
 - A line that touches only a container's edge or corner isn't blocked.
 - A gateway needs a spot that no stack ever uses. A name can't be reused, even after a departure.
+- White space, between words or before a comment, is a space, a tab or a form feed.
 - `at` as a name is a mistake in the scenario. `At`, `at1` and `5m` are legal names.
 - If a setting is given twice, the later line wins. Numbers, and times in seconds, are below 2^32.
 - An `at` line at or after the end of the run is refused.

@@ -34,7 +34,7 @@ Each line is a setting or an event. A time is like `90s`, `5m` or `2h`, and a sp
 happens at the start, unless its line begins with `at TIME`. Lines go in time order. Nothing can be
 named `at`.
 
-A `#` at the start of a line, or after white space, begins a comment, which may hold anything. Any
+A `#` at the start of a line, or after white space, begins a comment, which may hold any text. Any
 other `#` is a mistake, as in `C#1` or `run 2h# note`. A line, and its comment, ends with LF, CR LF or
 CR alone. A scenario may mix them, and the line numbers in messages count them all.
 
