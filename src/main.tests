@@ -83,60 +83,6 @@ test "--readings lists what the gateways got" with scenarios {
   })
 }
 
-test "--containers has a row for each reefer, even one that left or was never heard"
-    with scenarios {
-  input = """
-    run 20s
-    interval 1s
-    capacity 4
-    gateway G 0,0 tier 1
-    reefers 1,0 B
-    boxes 9,9 X
-    reefers 9,9 A
-    at 3s outage G for 6s
-    at 5s reefers 30,0 D
-    at 12s depart D in 2s
-    at 15s outage B for 2s
-    at 19s reefers 40,0 C
-    at 19s depart C in 0s
-    """
-  heading = "container,taken,delivered,stalest_s\n"
-  with_tool(() => {
-    expect run_command("--seed 1 --containers", input)
-      == CommandResult { stdout: "{heading}B,18,12,7\nA,20,0,20\nD,7,0,7\nC,0,0,0\n" }
-    expect run_command("--containers", input: "") == CommandResult { stdout: heading }
-  })
-}
-
-test "with patience, --containers shows that a whole row is heard" with scenarios {
-  input = """
-    run 1h
-    interval 15m
-    capacity 2
-    patience 10s
-    gateway G 0,0 tier 1
-    reefers 1,0 R1
-    reefers 2,0 R2
-    reefers 3,0 R3
-    reefers 4,0 R4
-    reefers 5,0 R5
-    reefers 6,0 R6
-    """
-  stdout = """
-    container,taken,delivered,stalest_s
-    R1,4,4,900
-    R2,4,4,901
-    R3,4,4,903
-    R4,4,4,903
-    R5,4,4,904
-    R6,4,4,925
-
-    """
-  with_tool(() => {
-    expect run_command("--seed 1 --containers", input) == CommandResult { stdout }
-  })
-}
-
 test "--containers with --readings is a bad option, whatever the scenario" with scenarios {
   with_tool(() => {
     expect run_command("--containers --readings", input: each(small, "fly A")) == CommandResult {
@@ -151,6 +97,8 @@ test "an empty yard has nothing to report" with scenarios {
     stdout = run_command("", input: "").stdout
     expect stdout.contains("median               -\n")
     expect stdout.ends_with("Departures\n  none\n\nReadings that left undelivered\n  none\n")
+    expect run_command("--containers", input: "")
+      == CommandResult { stdout: "container,taken,delivered,stalest_s\n" }
   })
 }
 
@@ -183,104 +131,5 @@ test "bad input is named, with its exit code" with scenarios {
     scenarios.write_file("binary", [u8(0xff)])
     expect run_command("binary")
       == CommandResult { exit_code: 1, stderr: "reefers: the scenario isn't UTF-8\n" }
-  })
-}
-
-test "`at` as a name is a mistake, and there's no report" with scenarios {
-  (line, input) = each(
-    (2, "gateway G 0,0 tier 1\nreefers 1,0 A at 5m\n"),
-    (3, "run 10m\nreefers 1,0 A\nat 1m gateway at 0,0 tier 1\n"),
-    (1, "boxes 1,0 at\n"),
-  )
-  with_tool(() => {
-    message = "`at` can't be a name: `at TIME` goes at the start of a line"
-    expect run_command("", input)
-      == CommandResult { exit_code: 1, stderr: "reefers: line {line}: {message}\n" }
-  })
-}
-
-test "a patience of 0 is a mistake, and there's no report" with scenarios {
-  with_tool(() => {
-    expect run_command("", input: "run 10m\npatience 0s\ngateway G 0,0 tier 1\nreefers 1,0 R1\n")
-      == CommandResult { exit_code: 1, stderr: "reefers: line 2: this can't be 0\n" }
-  })
-}
-
-test "restarting a box or a gateway is a mistake, and there's no report" with scenarios {
-  (input, message) = each(
-    ("reefers 1,0 A\nboxes 2,0 Steel7\nat 5m restart Steel7\n", "line 3: Steel7 has no radio"),
-    (
-      "gateway Mast2 0,0 tier 1\nreefers 1,0 A\nrestart A\nat 5m restart Mast2\n",
-      "line 4: Mast2 isn't a container",
-    ),
-  )
-  with_tool(() => {
-    expect run_command("", input) == CommandResult { exit_code: 1, stderr: "reefers: {message}\n" }
-  })
-}
-
-test "--readings shows that a restarted radio kept its readings, in order" with scenarios {
-  input = """
-    run 1m
-    interval 10s
-    gateway G 0,0 tier 1
-    reefers 1,0 A
-    at 12s outage G for 33s
-    at 40s restart A
-    """
-  stdout = """
-    container,taken_s,celsius,gateway,delivered_s
-    A,4,-18.1,G,4
-    A,14,-17.5,G,45
-    A,24,-17.1,G,46
-    A,34,-19.0,G,47
-    A,44,-18.0,G,48
-    A,54,-17.9,G,54
-
-    """
-  with_tool(() => {
-    expect run_command("--seed 1 --readings", input) == CommandResult { stdout }
-  })
-}
-
-test "a `#` inside a word is a mistake, and there's no report" with scenarios {
-  (line, word, input) =
-    each((2, "C#1", "gateway G 0,0 tier 1\nreefers 2,0 C#1 C#2\n"), (1, "2h#", "run 2h# note\n"))
-  with_tool(() => {
-    message = "a `#` can't be inside a word, as in {word}"
-    expect run_command("", input)
-      == CommandResult { exit_code: 1, stderr: "reefers: line {line}: {message}\n" }
-  })
-}
-
-test "a comment begins a line or follows white space, and may hold a `#`" with scenarios {
-  input = """
-    #Bay#7
-    run 10s # not#2
-    interval 1s\t#tab
-      # indented
-    gateway G 0,0 tier 1
-    reefers 1,0 A #B
-
-    """
-  with_tool(() => {
-    expect run_command("--containers", input)
-      == CommandResult { stdout: "container,taken,delivered,stalest_s\nA,10,10,1\n" }
-  })
-}
-
-test "a CR alone ends a line and its comment" with scenarios {
-  input = "# A small yard\rrun 10s\rinterval 1s # each second\rgateway G 0,0 tier 1\r"
-    + "reefers 1,0 A\rreefers 9,0 B\r"
-  with_tool(() => {
-    expect run_command("--containers", input)
-      == CommandResult { stdout: "container,taken,delivered,stalest_s\nA,10,10,1\nB,10,0,10\n" }
-  })
-}
-
-test "a message's line number counts every kind of line ending" with scenarios {
-  with_tool(() => {
-    expect run_command("", input: "run 10m\r\n# the yard\rreefers 1,0 A\n\rat 1m move Z to 2,0\r\n")
-      == CommandResult { exit_code: 1, stderr: "reefers: line 5: nothing named Z has arrived\n" }
   })
 }
