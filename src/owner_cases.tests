@@ -8,9 +8,12 @@ import ./main
 
 const reports = embed "owner_reports/"
 
-fn run(arguments: Str, input: Str) -> CommandResult {
+fn run(arguments: Str, input: Str, files: [(Str, [u8])] = []) -> CommandResult {
   var ended = CommandResult {}
-  scenarios.run(main.main, autostart: false, () => { ended = run_command(arguments, input) })
+  scenarios.run(main.main, autostart: false, files: files, () => {
+    ended = run_command(arguments, input)
+  })
+
   ended
 }
 
@@ -92,6 +95,22 @@ test "a radio isn't told when its neighbor is moved away" (seed: Int) with scena
     at 4s depart A in 3s
     """
   expect run("--seed {seed}", input) == report("neighbor_moved")
+}
+
+test "a reefer comes down to a gateway's level as the boxes under it go" with scenarios {
+  input = """
+    run 10s
+    interval 1s
+    gateway G 0,0 tier 1
+    boxes 1,0 X1 X2 X3 X4 X5
+    reefers 1,0 A
+    at 4s move X1 to 9,9
+    at 4s move X2 to 9,9
+    at 4s move X3 to 9,9
+    at 4s depart X4 in 0s
+    at 4s depart X5 in 0s
+    """
+  expect run("--seed 1", input) == report("boxes_taken_away")
 }
 
 // Blanks
@@ -327,6 +346,20 @@ test "containers that leave as the run ends are still in the timeline, and a lat
   expect run("--seed 1", input) == report("several_leave_at_end")
 }
 
+test "a reading whose copies leave on two containers is listed with the later one" with scenarios {
+  input = """
+    run 8s
+    interval 1s
+    penalty 99
+    reefers 0,0 A
+    at 3s reefers 1,0 B
+    at 3s lose-acks 100% for 5s
+    at 3s depart A in 2s
+    at 6s depart B in 1s
+    """
+  expect run("--seed 1", input) == report("copies_leave")
+}
+
 // Faults
 
 test "the readings that an outage prevents are reported as missed" with scenarios {
@@ -357,6 +390,46 @@ test "a reading is missed once in overlapping outages, and none comes due after 
   expect run("--seed 1", input) == report("missed_once")
 }
 
+test "a later fault never ends an earlier one" with scenarios {
+  input = """
+    run 12s
+    interval 1s
+    gateway G 0,0 tier 1
+    reefers 1,0 A
+    at 1s outage A for 3s
+    at 2s outage A for 0s
+    at 6s noise 100% for 3s
+    at 7s noise 0% for 5s
+    """
+  expect run("--seed 1", input) == report("overlapping_faults")
+}
+
+test "a yard with lossy links and every kind of event, which pins the random draws" with scenarios {
+  input = """
+    run 10m
+    interval 10s
+    capacity 6
+    patience 3s
+    gateway G 0,1 tier 2
+    gateway H 9,1 tier 1
+    reefers 3,0 A B
+    reefers 3,1 C D
+    reefers 4,2 E
+    reefers 5,1 F J
+    reefers 6,0 K
+    at 1m noise 30% for 2m
+    at 2m lose-acks 50% for 2m
+    at 2m lose-acks 50% for 1m
+    at 3m boxes 1,1 W1 W2 W3
+    at 4m outage H for 90s
+    at 5m depart B in 3s
+    at 6m restart F
+    at 7m move E to 7,2
+    at 8m outage A for 30s
+    """
+  expect run("--seed 7", input) == report("lossy_links")
+}
+
 // The report and the options
 
 test "--containers has a row for each reefer, even one that left or was never heard"
@@ -385,6 +458,30 @@ test "--containers has a row for each reefer, even one that left or was never he
 
     """
   expect run("--seed 1 --containers", input) == CommandResult { stdout }
+}
+
+test "the report names five radios, ranked by their time full and then by their peak"
+    with scenarios {
+  input = """
+    run 6s
+    interval 1s
+    capacity 4
+    reefers 0,0 F
+    at 1s reefers 10,0 E
+    at 1s reefers 20,0 D
+    at 3s reefers 30,0 C
+    at 3s outage C for 2s
+    at 3s reefers 40,0 B
+    at 4s reefers 50,0 A
+    """
+  expect run("--seed 1", input) == report("five_congested")
+}
+
+test "--readings with --containers is refused" with scenarios {
+  expect run("--readings --containers", input: "run 1s\n") == CommandResult {
+    exit_code: 2,
+    stderr: "reefers: give --readings or --containers, not both (see --help)\n",
+  }
 }
 
 // Reading a scenario
@@ -459,4 +556,32 @@ test "a CR alone ends a line and its comment" with scenarios {
 test "a message's line number counts every kind of line ending" with scenarios {
   expect run("", input: "run 10m\r\n# the yard\rreefers 1,0 A\n\rat 1m move Z to 2,0\r\n")
     == CommandResult { exit_code: 1, stderr: "reefers: line 5: nothing named Z has arrived\n" }
+}
+
+test "every word after a reefer's spot is a name" with scenarios {
+  input = """
+    run 5s
+    interval 1s
+    gateway G 0,0 tier 1
+    reefers 9,0 B tier 2
+    reefers 20,0 C in 5m
+    """
+  stdout = """
+    container,taken,delivered,stalest_s
+    B,5,0,5
+    tier,5,0,5
+    2,5,0,5
+    C,5,0,5
+    in,5,0,5
+    5m,5,0,5
+
+    """
+  expect run("--containers", input) == CommandResult { stdout }
+}
+
+test "a file may begin with a byte-order mark, and the later of two settings wins" with scenarios {
+  yard = "\u{feff}# Saved with a byte-order mark\r\nrun 1h\r\ninterval 1s\r\nrun 4s\r\n"
+    + "gateway G 0,0 tier 1\r\nreefers 1,0 A\r\n"
+  expect run("--containers yard.txt", input: "", files: [("yard.txt", yard)])
+    == CommandResult { stdout: "container,taken,delivered,stalest_s\nA,4,4,1\n" }
 }
