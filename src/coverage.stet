@@ -20,7 +20,7 @@ pub fn by_reefer(network: Network) -> List<Coverage> {
     if network.scenario.members[id].kind is not :reefer { continue }
     reefers.push(Coverage {
       container: id,
-      taken: history.stored + network.congestion[id].skipped,
+      taken: history.stored + network.congestion[id].no_room,
       delivered: history.deliveries.size,
       stalest: stalest(history.deliveries, history.arrived_at, history.until),
     })

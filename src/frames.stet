@@ -6,9 +6,9 @@ pub type NodeId = Size
 pub type Seconds = Size
 
 pub type Role =
-  | gateway  // passes readings out of the yard, so its backlog is always 0
-  | relay    // a container's radio
-  | leaving  // the radio of a container that's about to depart, which accepts nothing
+  | gateway    // passes readings out of the yard, so its backlog is always 0
+  | staying    // a container's radio, until it gets notice
+  | departing  // a radio that has had notice, and accepts nothing
 
 // A blank is a unit of backlog that carries no reading. Blanks have no limit, and at the greatest
 // penalty a long run can make more than an Int holds.

@@ -2,7 +2,7 @@
 import ./frames { Ack, Advert, Beacon, NodeId, Seconds, Transfer }
 import ./ledger { Delivery, Ledger }
 
-pub type Gateway { pub readonly id: NodeId, next_beacon: Size = 0 }
+pub type Gateway { pub readonly id: NodeId, next_beacon_number: Size = 0 }
 
 pub fn Gateway.new(id: NodeId) -> Gateway { Gateway { id } }
 
@@ -20,8 +20,8 @@ fn Gateway.advert(self) -> Advert {
 pub fn Gateway.beacon(edit self) -> Beacon {
   claim result.advert == @advert()
 
-  beacon = Beacon { advert: @advert(), number: @next_beacon }
-  @next_beacon += 1
+  beacon = Beacon { advert: @advert(), number: @next_beacon_number }
+  @next_beacon_number += 1
   beacon
 }
 

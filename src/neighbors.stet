@@ -21,9 +21,9 @@ pub type Unit = reading | blank
 pub data Neighbor {
   advert: Advert,
   quality: Quality,
-  last_beacon: Size,
+  last_beacon_number: Size,
   heard_at: Seconds,
-  was_listening: Bool = true,  // The listener has been switched on ever since `last_beacon`.
+  was_listening: Bool = true,  // The listener has been switched on ever since `last_beacon_number`.
 }
 
 // Each frame moves the estimate an eighth of the way, so it follows a crane's move within seconds.
@@ -65,7 +65,7 @@ fn Neighbor.is_below(self, backlog: i128, hop_penalty: u32) -> Bool {
 
 // Says whether this neighbor, going by its record, would take a unit. A blank needs no room.
 fn Neighbor.takes(self, unit: Unit, capacity: u32) -> Bool {
-  @advert.role is not :leaving and (unit is :blank or @advert.readings < capacity)
+  @advert.role is not :departing and (unit is :blank or @advert.readings < capacity)
 }
 
 fn Neighbor.is_forgotten(self, now: Seconds) -> Bool { now - @heard_at > max_silence }
@@ -75,12 +75,12 @@ fn Neighbor.quality_after(self, beacon: Beacon, now: Seconds) -> Quality {
   if not @was_listening { return after_success(@quality) }
 
   var quality = @quality
-  for _ in @last_beacon + 1..beacon.number { quality = after_loss(quality) }
+  for _ in @last_beacon_number + 1..beacon.number { quality = after_loss(quality) }
   after_success(quality)
 }
 
 pub spec fn is_downhill(neighbor: Neighbor, backlog: Int, hop_penalty: u32) -> Bool {
-  neighbor.advert.role is not :leaving
+  neighbor.advert.role is not :departing
     and backlog - (neighbor.advert.readings + neighbor.advert.blanks)
       > neighbor.penalty(hop_penalty)
 }
@@ -90,7 +90,7 @@ spec fn weighted_drop(neighbor: Neighbor, backlog: Int) -> Int {
 }
 
 pub spec fn has_room(neighbor: Neighbor, capacity: u32) -> Bool {
-  neighbor.advert.role is not :leaving and neighbor.advert.readings < capacity
+  neighbor.advert.role is not :departing and neighbor.advert.readings < capacity
 }
 
 pub spec fn qualifies(neighbor: Neighbor, unit: Unit, backlog: Int, tuning: Tuning) -> Bool {
@@ -147,7 +147,7 @@ pub spec fn Neighbors.has_on_record(self, advert: Advert) -> Bool {
 // Says that a beacon is neither late nor a repeat.
 pub spec fn Neighbors.is_news(self, beacon: Beacon) -> Bool {
   every neighbor in @known {
-    if neighbor.advert.from == beacon.advert.from { beacon.number > neighbor.last_beacon }
+    if neighbor.advert.from == beacon.advert.from { beacon.number > neighbor.last_beacon_number }
   }
 }
 
@@ -177,7 +177,7 @@ pub fn Neighbors.hear(edit self, beacon: Beacon, now: Seconds) {
     @known.push(Neighbor {
       advert: beacon.advert,
       quality: first_quality,
-      last_beacon: beacon.number,
+      last_beacon_number: beacon.number,
       heard_at: now,
     })
 
@@ -185,12 +185,12 @@ pub fn Neighbors.hear(edit self, beacon: Beacon, now: Seconds) {
     return
   }
 
-  if beacon.number <= neighbor.last_beacon { return }  // It's late, or a repeat.
+  if beacon.number <= neighbor.last_beacon_number { return }  // It's late, or a repeat.
 
   neighbor = Neighbor {
     advert: beacon.advert,
     quality: neighbor.quality_after(beacon, now),
-    last_beacon: beacon.number,
+    last_beacon_number: beacon.number,
     heard_at: now,
   }
 

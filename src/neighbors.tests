@@ -1,7 +1,7 @@
 import ./frames { BlankCount, Role }
 
-fn neighbor(from: NodeId, readings: u32, quality: Quality, role: Role = :relay) -> Neighbor {
-  Neighbor { advert: Advert { from, role, readings }, quality, last_beacon: 0, heard_at: 0 }
+fn neighbor(from: NodeId, readings: u32, quality: Quality, role: Role = :staying) -> Neighbor {
+  Neighbor { advert: Advert { from, role, readings }, quality, last_beacon_number: 0, heard_at: 0 }
 }
 
 fn Neighbor.with_blanks(self, blanks: BlankCount) -> Neighbor {
@@ -9,7 +9,7 @@ fn Neighbor.with_blanks(self, blanks: BlankCount) -> Neighbor {
 }
 
 fn beacon(number: Size, readings: u32 = 0) -> Beacon {
-  Beacon { advert: Advert { from: 1, role: :relay, readings }, number }
+  Beacon { advert: Advert { from: 1, role: :staying, readings }, number }
 }
 
 fn steepest_of(take known: List<Neighbor>, backlog: u32, unit: Unit = :reading) -> NodeId? {
@@ -22,11 +22,11 @@ fn penalty_of(role: Role, quality: Quality, hop_penalty: u32) -> Int {
 }
 
 test penalty_of {
-  :relay, 100, 1   => 1
-  :relay, 51, 1    => 1
-  :relay, 50, 1    => 2
-  :relay, 25, 3    => 6
-  :relay, 1, 0     => 99
+  :staying, 100, 1 => 1
+  :staying, 51, 1  => 1
+  :staying, 50, 1  => 2
+  :staying, 25, 3  => 6
+  :staying, 1, 0   => 99
   :gateway, 100, 3 => 0
   :gateway, 25, 3  => 3
 }
@@ -58,7 +58,11 @@ test "a neighbor's blanks count in its backlog, for the penalty and for the weig
 }
 
 test "a full neighbor gets a blank but no reading, and a departing one gets neither" {
-  known: List<Neighbor> = [neighbor(1, 0, 100, :leaving), neighbor(2, 10, 100), neighbor(3, 9, 60)]
+  known: List<Neighbor> = [
+    neighbor(1, 0, 100, :departing),
+    neighbor(2, 10, 100),
+    neighbor(3, 9, 60),
+  ]
   expect steepest_of(known, backlog: 30, unit: :blank) == 2
   expect steepest_of(known, backlog: 30, unit: :reading) == 3
 }
@@ -84,7 +88,8 @@ test "in a handoff a gateway ties with an empty radio, and the one heard first w
 }
 
 test "a handoff tries the last free place on the worst link" {
-  expect roomiest_of([neighbor(1, 10, 100), neighbor(2, 0, 100, :leaving), neighbor(3, 9, 1)]) == 3
+  expect roomiest_of([neighbor(1, 10, 100), neighbor(2, 0, 100, :departing), neighbor(3, 9, 1)])
+    == 3
 }
 
 // It reads a little high here, because each run ends with a beacon that arrived.
@@ -99,7 +104,7 @@ test "a late or repeated beacon changes nothing" {
   var neighbors = Neighbors.new()
   neighbors.hear(beacon(5, readings: 3), 0)
   neighbors.hear(beacon(each(4, 5), readings: 9), 1)
-  expect neighbors.known == [Neighbor { ..neighbor(1, 3, 70), last_beacon: 5 }]
+  expect neighbors.known == [Neighbor { ..neighbor(1, 3, 70), last_beacon_number: 5 }]
 }
 
 test "a neighbor is forgotten after more than 40 silent seconds" {

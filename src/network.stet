@@ -16,7 +16,7 @@ pub data Congestion {
   peak: u32 = 0,
   seconds_full: Size = 0,  // seconds that ended with it full
   refusals: Size = 0,      // transfers that reached it while it was full
-  skipped: Size = 0,       // its own readings that it had no room for
+  no_room: Size = 0,       // its own readings that it had no room for
 }
 
 pub type Network {
@@ -38,7 +38,7 @@ pub type Network {
   present: List<NodeId> = [],
   sensors: List<Sensor?>,   // A reefer measures from its arrival until it gets notice.
   links: List<List<Link>>,  // Kept from the yard, since few seconds have a move.
-  down_until: List<Seconds>,
+  switched_off_until: List<Seconds>,
   interference: List<Interference> = [],
 }
 
@@ -52,7 +52,7 @@ pub fn Network.new(take scenario: Scenario, seed: Int) -> Network {
     nodes: Nodes.new(count),
     sensors: List.filled(count, none),
     links: List.filled(count, List<Link>()),
-    down_until: List.filled(count, 0),
+    switched_off_until: List.filled(count, 0),
   }
 }
 
@@ -107,7 +107,7 @@ fn Network.apply(edit self, action: Action, edit changed: Set<Spot>) {
           and (old @nodes.devices)[id] is :radio(before)
           and after.is_fresh()
           and after.queue == before.queue
-          and after.is_leaving == before.is_leaving
+          and after.is_departing == before.is_departing
       } else {
         identical(device, (old @nodes.devices)[id])
       }
@@ -116,7 +116,7 @@ fn Network.apply(edit self, action: Action, edit changed: Set<Spot>) {
 
   // A restart disturbs no sensor, and ends no outage.
   claim if action is :restart(_) {
-    identical(@sensors, old @sensors) and @down_until == old @down_until
+    identical(@sensors, old @sensors) and @switched_off_until == old @switched_off_until
   }
 
   match action {
@@ -143,8 +143,8 @@ fn Network.apply(edit self, action: Action, edit changed: Set<Spot>) {
       changed.add(spot)
     }
     :outage(id, until) => {
-      @down_until[id] = max(@down_until[id], until)
-      if @is_down(id) { @nodes.note_switched_off(id) }
+      @switched_off_until[id] = max(@switched_off_until[id], until)
+      if @is_switched_off(id) { @nodes.note_switched_off(id) }
     }
     :restart(id) => @nodes.restart(id)
     :interfere(interference) => @interference.push(interference)
@@ -155,7 +155,7 @@ fn Network.apply(edit self, action: Action, edit changed: Set<Spot>) {
     :leave(id) => {
       changed.add(@yard.lift(id))
       @links[id] = []
-      @nodes.depart(id, @now)
+      @nodes.leave(id, @now)
       @present.retain(each => each != id)
     }
   }
@@ -172,7 +172,7 @@ spec fn Network.is_due(self, id: NodeId) -> Bool {
   @sensors[id] is some(sensor) and sensor.next_reading_at == @now
 }
 
-spec fn Network.taken(self) -> Int { @nodes.stored.size + @congestion.sum(radio => radio.skipped) }
+spec fn Network.taken(self) -> Int { @nodes.stored.size + @congestion.sum(radio => radio.no_room) }
 
 fn Network.take_readings(edit self) {
   for id in copy @present { @take_reading_if_due(id) }
@@ -181,16 +181,17 @@ fn Network.take_readings(edit self) {
 fn Network.take_reading_if_due(edit self, id: NodeId) {
   // A reading that's due is counted once, as missed if its radio is off, and otherwise as taken.
   spec was_due = (old self).is_due(id)
-  spec is_off = old @now < (old @down_until)[id]
-  claim @taken() == (old self).taken() + if was_due and not is_off { 1 } else { 0 }
-  claim @missed_in_outages == old @missed_in_outages + if was_due and is_off { 1 } else { 0 }
+  spec was_switched_off = old @now < (old @switched_off_until)[id]
+  claim @taken() == (old self).taken() + if was_due and not was_switched_off { 1 } else { 0 }
+  claim @missed_in_outages
+    == old @missed_in_outages + if was_due and was_switched_off { 1 } else { 0 }
   claim not @is_due(id)
 
-  is_down = @is_down(id)
+  is_switched_off = @is_switched_off(id)
   edit sensor = @sensors[id] else return
   if sensor.next_reading_at != @now { return }
   sensor.next_reading_at += @scenario.interval
-  if is_down {
+  if is_switched_off {
     @missed_in_outages += 1
     return
   }
@@ -200,7 +201,7 @@ fn Network.take_reading_if_due(edit self, id: NodeId) {
     tenths_celsius: i16(sensor.rng.between(-190, -170)),
   }
 
-  if not @nodes.store(reading) { @congestion[id].skipped += 1 }
+  if not @nodes.store(reading) { @congestion[id].no_room += 1 }
   @note_peak(id)
 }
 
@@ -213,10 +214,10 @@ fn Network.is_full(self, id: NodeId) -> Bool {
   @nodes.devices[id] is :radio(radio) and radio.is_full()
 }
 
-fn Network.is_down(self, id: NodeId) -> Bool { @now < @down_until[id] }
+fn Network.is_switched_off(self, id: NodeId) -> Bool { @now < @switched_off_until[id] }
 
 fn Network.gets_across(edit self, link: Link, is_ack: Bool) -> Bool {
-  if @is_down(link.to) { return false }
+  if @is_switched_off(link.to) { return false }
   for each in @interference {
     if (is_ack or not each.is_only_acks) and @air.below(100) < each.percent { return false }
   }
@@ -232,7 +233,7 @@ fn Network.reaches(edit self, from: NodeId, to: NodeId, is_ack: Bool) -> Bool {
 
 fn Network.send_beacons(edit self) {
   for id in copy @present {
-    if @is_down(id) { continue }
+    if @is_switched_off(id) { continue }
     beacon = @nodes.beacon(id, @now) else continue
     for at in 0..@links[id].size {
       link = @links[id][at]
@@ -245,7 +246,7 @@ fn Network.send_beacons(edit self) {
 fn Network.send_transfers(edit self) {
   var parcels = List<Parcel>()
   for id in @present {
-    if @is_down(id) { continue }
+    if @is_switched_off(id) { continue }
     match @nodes.take_turn(id, @now) {
       :send_reading(transfer) => parcels.push(:reading(transfer))
       :send_blank(blank) => parcels.push(:blank(blank))

@@ -35,7 +35,7 @@ test "readings are passed along a row, and a slope of them stays behind" {
 test "a radio that nobody hears fills up, and keeps its oldest readings" {
   network = played("run 10s\ninterval 1s\ncapacity 3\nreefers 1,0 A")
   expect network.nodes.queued().map(id => id.taken_at) == [0, 1, 2]
-  expect network.congestion == [Congestion { peak: 3, seconds_full: 8, skipped: 7 }]
+  expect network.congestion == [Congestion { peak: 3, seconds_full: 8, no_room: 7 }]
 }
 
 test "readings stop at a new wall, and flow again once a relay can see around it" (seed: Int) {
@@ -236,7 +236,7 @@ test "readings wait out a gateway's outage or total noise, and then all arrive" 
   expect network.nodes.ledger.deliveries.size == 20
 }
 
-test "a radio that's down measures and sends nothing, but keeps its queue" (seed: Int) {
+test "a radio that's switched off measures and sends nothing, but keeps its queue" (seed: Int) {
   network = played("{beside_gateway}outage G for 6m\nat 5m outage A for 10m", seed)
   expect network.arrivals("A", "G", 0, 15) == 0 and network.arrivals("A", "G", 15, 16) == 6
   expect network.nodes.stored.size == 10
@@ -254,7 +254,7 @@ test "lost acknowledgments make copies, and each reading is still listed once" {
   expect network.acks_lost > 10 and network.nodes.ledger.copies_dropped == network.acks_lost
 }
 
-test "a radio that's down sends nothing, even to a gateway that it still remembers" {
+test "a radio that's switched off sends nothing, even to a gateway that it still remembers" {
   network = played("interval 1s\n{beside_gateway}at 5s outage G for 2s\nat 7s outage A for 5s")
   expect network.nodes.ledger.deliveries[4..6].map(each => each.at) == [4, 12]
 }
@@ -287,7 +287,7 @@ test "a gateway that's raised later drains a queue at once, and the peak is reme
 }
 
 test "a departing radio's refusal isn't counted as congestion" {
-  // A is off when B says that it's leaving, and so sends to it at 7s as well as at 5s.
+  // A is off when B says that it's departing, and so sends to it at 7s as well as at 5s.
   network = played("""
     run 8s
     interval 1s
@@ -372,7 +372,7 @@ test "radios that pass readings to and fro for hours still have room for them al
       """,
     seed: each(1..=3),
   )
-  expect network.congestion.sum(radio => radio.skipped) == 0
+  expect network.congestion.sum(radio => radio.no_room) == 0
   expect Set.of(network.nodes.queued()).size == 48
 }
 

@@ -14,8 +14,9 @@ import ./radio { Radio, Turn }
 import ./tuning { Tuning }
 
 // A plain box's device is absent, and so is that of anything that's yet to arrive.
-pub type Device = radio(Radio) | gateway(Gateway) | absent | departed
+pub type Device = radio(Radio) | gateway(Gateway) | absent | left
 
+// Records that a container has left, for the report's "Departures".
 pub data Departure { container: NodeId, at: Seconds, held_at_notice: Size, aboard: List<ReadingId> }
 
 // Names one copy of a reading.
@@ -58,7 +59,7 @@ pub type Nodes {
     match device {
       :radio(radio) => radio.id == id
       :gateway(gateway) => gateway.id == id
-      :absent | :departed => true
+      :absent | :left => true
     }
   }
   // A frame's ticket names one copy for good, however late the frame arrives.
@@ -74,7 +75,7 @@ pub type Nodes {
   // departure.
   claim every method except [store] { @stored == old @stored and @measured == old @measured }
   claim every method except [deliver_transfer] { @ledger.deliveries == old @ledger.deliveries }
-  claim every method except [depart] { @departures == old @departures }
+  claim every method except [leave] { @departures == old @departures }
   // Once a reading is listed, its row stays as it is.
   claim every method { (old @ledger.deliveries).is_prefix_of(@ledger.deliveries) }
 
@@ -98,7 +99,7 @@ spec fn is_issued(holder: NodeId, ticket: Ticket, devices: [Device]) -> Bool {
   holder < devices.size and match devices[holder] {
     :radio(radio) => ticket < radio.next_ticket
       and every at in 1..radio.queue.size { radio.queue[at].ticket != ticket }
-    :departed => true
+    :left => true
     :gateway(_) | :absent => false
   }
 }
@@ -117,7 +118,7 @@ spec fn is_true(advert: Advert, devices: [Device]) -> Bool {
   advert.from < devices.size and match devices[advert.from] {
     :radio(radio) => radio.is_described_by(advert)
     :gateway(_) => advert.role is :gateway and advert.readings == 0 and advert.blanks == 0
-    :absent | :departed => false
+    :absent | :left => false
   }
 }
 
@@ -139,9 +140,9 @@ pub fn Nodes.is_present(self, id: NodeId) -> Bool { @devices[id] is :radio(_) | 
 
 spec fn Device.is_accepting(self) -> Bool {
   match self {
-    :radio(radio) => radio.queue.size < radio.tuning.capacity and not radio.is_leaving
+    :radio(radio) => radio.queue.size < radio.tuning.capacity and not radio.is_departing
     :gateway(_) => true
-    :absent | :departed => false
+    :absent | :left => false
   }
 }
 
@@ -183,7 +184,7 @@ pub fn Nodes.beacon(edit self, id: NodeId, now: Seconds) -> Beacon? {
   beacon = match edit @devices[id] {
     :radio(radio) => try radio.beacon(now)
     :gateway(gateway) => gateway.beacon()
-    :absent | :departed => return none
+    :absent | :left => return none
   }
 
   @advertised = proof_only(@advertised + [beacon.advert])
@@ -234,7 +235,7 @@ pub fn Nodes.deliver_transfer(edit self, transfer: Transfer, now: Seconds) -> Ac
   ack = match edit @devices[transfer.to] {
     :radio(radio) => try radio.receive(transfer)
     :gateway(gateway) => gateway.receive(transfer, now, edit @ledger)
-    :absent | :departed => return none
+    :absent | :left => return none
   }
 
   @acknowledged = proof_only(@acknowledged + [CopyId { holder: ack.to, ticket: ack.ticket }])
@@ -288,19 +289,19 @@ pub fn Nodes.restart(edit self, id: NodeId) {
 }
 
 pub fn Nodes.give_notice(edit self, id: NodeId) {
-  claim if (old @devices)[id] is :radio(_) { @devices[id] is :radio(after) and after.is_leaving }
+  claim if (old @devices)[id] is :radio(_) { @devices[id] is :radio(after) and after.is_departing }
 
   :radio(radio) = edit @devices[id] else return
-  radio.prepare_to_leave()
+  radio.give_notice()
   @held_at_notice[id] = radio.queue.size
 }
 
-pub fn Nodes.depart(edit self, id: NodeId, now: Seconds) {
+pub fn Nodes.leave(edit self, id: NodeId, now: Seconds) {
   claim if (old @devices)[id] is :radio(_) {
     @departures.last() is some(last)
       and @departures == old @departures + [last]
       and (last.container, last.at, last.aboard) == (id, now, (old @devices)[id].carried())
-      and @devices[id] is :departed
+      and @devices[id] is :left
   } else {
     @departures == old @departures
   }
@@ -309,5 +310,5 @@ pub fn Nodes.depart(edit self, id: NodeId, now: Seconds) {
   aboard = @devices[id].carried()
   held_at_notice = @held_at_notice.get(id) else panic("a container has notice before it leaves")
   @departures.push(Departure { container: id, at: now, held_at_notice, aboard })
-  @devices[id] = :departed
+  @devices[id] = :left
 }

@@ -46,7 +46,7 @@ test "a transfer to a container that has just left isn't acknowledged" {
   var nodes = two_radios()
   transfer = nodes.must_offer(0, 1)
   nodes.give_notice(1)
-  nodes.depart(1, 0)
+  nodes.leave(1, 0)
   expect nodes.deliver_transfer(transfer, 0) is none
   expect nodes.queued() == [reading.id]
 }
@@ -55,7 +55,7 @@ test "a transfer from a container that has just left still arrives" {
   var nodes = two_radios()
   transfer = nodes.must_offer(0, 1)
   nodes.give_notice(0)
-  nodes.depart(0, 0)
+  nodes.leave(0, 0)
   nodes.complete(transfer)
   expect nodes.departures[0].aboard == [reading.id] and nodes.queued() == [reading.id]
 }

@@ -79,7 +79,7 @@ const quiet = 0.05
 fn World.run_badly(edit self, edit rng: random.Rng, seconds: Seconds, load: F64 = busy) {
   for now in 0..seconds {
     if rng.chance(load) { @measure(rng.below(radio_count), now) }
-    if rng.chance(0.005) { @radios[rng.below(radio_count)].prepare_to_leave() }
+    if rng.chance(0.005) { @radios[rng.below(radio_count)].give_notice() }
     if rng.chance(0.02) { @radios[rng.below(radio_count)].note_moved() }
     if rng.chance(0.05) { @radios[rng.below(radio_count)].restart() }
     @transmit(now, with_gateways: now >= seconds / 2)  // Until then, readings go to and fro.

@@ -28,7 +28,7 @@ pub type Radio {
   pub readonly blanks: BlankCount = 0,
   stuck_turns: u32 = 0,  // Since it last sent a reading, made blanks, was moved or restarted.
   pub readonly neighbors: Neighbors = Neighbors.new(),
-  pub readonly is_leaving: Bool = false,
+  pub readonly is_departing: Bool = false,
   pub readonly next_ticket: Ticket = 0,
   // The last ticket that was accepted from each sender.
   pub readonly receipts: Map<NodeId, Ticket> = Map(),
@@ -62,14 +62,14 @@ pub type Radio {
   }
   claim every method except [receive, restart] { identical(@receipts, old @receipts) }
   claim every method { @id == old @id and @tuning == old @tuning }
-  claim every method except [prepare_to_leave] { @is_leaving == old @is_leaving }
+  claim every method except [give_notice] { @is_departing == old @is_departing }
   // Once it has notice, a radio takes on nothing more.
   claim every method {
-    if old @is_leaving {
-      @is_leaving and every queued in @queue { (old @queue).has(queued) }
+    if old @is_departing {
+      @is_departing and every queued in @queue { (old @queue).has(queued) }
     }
   }
-  claim if @is_leaving { @blanks == 0 }
+  claim if @is_departing { @blanks == 0 }
   claim every method except [
     take_turn,
     wait_or_make_blanks,
@@ -77,7 +77,7 @@ pub type Radio {
     receive_blank,
     note_moved,
     restart,
-    prepare_to_leave,
+    give_notice,
   ] { @blanks == old @blanks }
   claim if @tuning.patience is some(patience) { @stuck_turns < patience }
   claim every method except [take_turn, wait_or_make_blanks, note_moved, restart] {
@@ -131,8 +131,8 @@ pub spec fn Radio.is_described_by(self, advert: Advert) -> Bool {
     and advert.readings == @queue.size
     and advert.blanks == @blanks
     and match advert.role {
-      :relay => not @is_leaving
-      :leaving => @is_leaving
+      :staying => not @is_departing
+      :departing => @is_departing
       :gateway => false
     }
 }
@@ -142,7 +142,7 @@ fn Radio.advert(self) -> Advert {
 
   Advert {
     from: @id,
-    role: if @is_leaving { :leaving } else { :relay },
+    role: if @is_departing { :departing } else { :staying },
     readings: u32(@queue.size),
     blanks: @blanks,
   }
@@ -156,7 +156,7 @@ spec fn is_extended(before: Deque<Queued>, after: Deque<Queued>, reading: Readin
 }
 
 fn Radio.enqueue(edit self, reading: Reading) {
-  proved require not @is_full() and not @is_leaving and not @holds(reading.id)
+  proved require not @is_full() and not @is_departing and not @holds(reading.id)
 
   @queue.push_back(Queued { ticket: @next_ticket, reading })
   @held.add(reading.id)
@@ -174,7 +174,7 @@ spec fn is_renewed(before: Deque<Queued>, after: Deque<Queued>) -> Bool {
 
 // Stops any transfer that's under way from taking the first reading out of the queue.
 fn Radio.renew_first_ticket(edit self) {
-  proved require @queue.size > 0 and not @is_leaving
+  proved require @queue.size > 0 and not @is_departing
 
   claim is_renewed(old @queue, @queue)
 
@@ -186,10 +186,10 @@ fn Radio.renew_first_ticket(edit self) {
 pub fn Radio.store(edit self, reading: Reading) -> Bool {
   require not @held.has(reading.id)
 
-  claim result == (old @queue.size < @tuning.capacity and not old @is_leaving)
+  claim result == (old @queue.size < @tuning.capacity and not old @is_departing)
   claim if result { is_extended(old @queue, @queue, reading) } else { @queue == old @queue }
 
-  if @is_full() or @is_leaving { return false }
+  if @is_full() or @is_departing { return false }
   @enqueue(reading)
   true
 }
@@ -276,15 +276,15 @@ pub fn Radio.restart(edit self) {
 }
 
 // From now on, the radio refuses readings and hands off the ones that it has.
-pub fn Radio.prepare_to_leave(edit self) {
-  claim @is_leaving and @queue == old @queue and @blanks == 0
+pub fn Radio.give_notice(edit self) {
+  claim @is_departing and @queue == old @queue and @blanks == 0
 
-  @is_leaving = true
+  @is_departing = true
   @blanks = 0
 }
 
 fn Radio.next_hop(self) -> Neighbor? {
-  if @is_leaving { return @neighbors.roomiest(@tuning.capacity) }
+  if @is_departing { return @neighbors.roomiest(@tuning.capacity) }
   @neighbors.steepest(:reading, @backlog(), @tuning)
 }
 
@@ -311,7 +311,7 @@ fn Radio.offer(edit self, now: Seconds) -> Transfer? {
 
 // Called on a turn when the radio has a reading that no neighbor qualifies for.
 fn Radio.wait_or_make_blanks(edit self) -> Turn {
-  proved require not @is_leaving
+  proved require not @is_departing
     or every other in @neighbors.known { not has_room(other, @tuning.capacity) }
 
   patience = @tuning.patience else return :wait
@@ -339,7 +339,7 @@ fn Radio.pass_blank(edit self) -> Turn {
 spec fn Radio.can_send(self, unit: Unit, known: [Neighbor]) -> Bool {
   has_one = if unit is :reading { @queue.size > 0 } else { @queue.size == 0 and @blanks > 0 }
   has_one and any other in known {
-    if @is_leaving {
+    if @is_departing {
       has_room(other, @tuning.capacity)
     } else {
       qualifies(other, unit, @queue.size + @blanks, @tuning)
@@ -351,7 +351,7 @@ spec fn Radio.can_send(self, unit: Unit, known: [Neighbor]) -> Bool {
 spec fn Radio.is_best(self, to: NodeId, unit: Unit, known: [Neighbor]) -> Bool {
   any chosen in known {
     chosen.advert.from == to
-      and if @is_leaving {
+      and if @is_departing {
         is_roomiest(chosen, known, @tuning.capacity)
       } else {
         is_steepest(chosen, known, unit, @queue.size + @blanks, @tuning)
@@ -421,10 +421,10 @@ pub fn Radio.take_turn(edit self, now: Seconds) -> Turn {
 }
 
 pub fn Radio.receive_blank(edit self) {
-  claim @blanks == if @is_leaving { 0 } else { old @blanks + 1 }
+  claim @blanks == if @is_departing { 0 } else { old @blanks + 1 }
   claim @queue == old @queue and @neighbors == old @neighbors
 
-  if not @is_leaving { @blanks += 1 }
+  if not @is_departing { @blanks += 1 }
 }
 
 // Says whether this radio has already accepted this very transfer.
@@ -437,7 +437,7 @@ pub fn Radio.is_retry(self, transfer: Transfer) -> Bool {
 
 // Takes a neighbor's reading and acknowledges it, or refuses it in silence.
 pub fn Radio.receive(edit self, transfer: Transfer) -> Ack? {
-  claim (result is none) == (old @queue.size == @tuning.capacity or old @is_leaving)
+  claim (result is none) == (old @queue.size == @tuning.capacity or old @is_departing)
   claim if result is none or (old self).is_retry(transfer) {
     @queue == old @queue
   } else if not (old self).holds(transfer.reading.id) {
@@ -471,7 +471,7 @@ pub fn Radio.receive(edit self, transfer: Transfer) -> Ack? {
   // A refused transfer mustn't leave a receipt, or its retry would be acknowledged and not stored.
   claim if result is none { identical(self, old self) }
 
-  if @is_full() or @is_leaving { return none }
+  if @is_full() or @is_departing { return none }
   if not @is_retry(transfer) {
     if not @held.has(transfer.reading.id) {
       @enqueue(transfer.reading)

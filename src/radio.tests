@@ -73,10 +73,10 @@ test "a reading that's already queued is acknowledged, and keeps its place" {
 }
 
 test "a full or departing radio refuses even a reading that it holds" {
-  var full = radio_with(1, [1, 2, 3, 4]), leaver = radio_with(1, [1, 2])
-  leaver.prepare_to_leave()
+  var full = radio_with(1, [1, 2, 3, 4]), departing = radio_with(1, [1, 2])
+  departing.give_notice()
   transfer = Transfer { from: 0, to: 1, ticket: 7, reading: reading(each(1, 2)) }
-  expect full.receive(transfer) is none and leaver.receive(transfer) is none
+  expect full.receive(transfer) is none and departing.receive(transfer) is none
 }
 
 test "a reading that's accepted again on its way out stays, and the link isn't blamed" {
@@ -127,29 +127,29 @@ test "a beacon goes out when the backlog changes, and otherwise every ten second
 }
 
 test "a departing radio hands everything to a neighbor with a longer queue" {
-  var leaver = radio_with(0, [1]), stayer = radio_with(1, [2, 3, 4])
-  leaver.listen_to(edit stayer)
-  expect leaver.offer(0) is none
-  leaver.prepare_to_leave()
-  leaver.hear_ack(stayer.must_accept(leaver.must_offer()), 0)
-  expect leaver.times().is_empty() and stayer.times() == [2, 3, 4, 1]
+  var departing = radio_with(0, [1]), staying = radio_with(1, [2, 3, 4])
+  departing.listen_to(edit staying)
+  expect departing.offer(0) is none
+  departing.give_notice()
+  departing.hear_ack(staying.must_accept(departing.must_offer()), 0)
+  expect departing.times().is_empty() and staying.times() == [2, 3, 4, 1]
 }
 
 test "a departing radio offers nothing to a full neighbor, or to one that's departing too" {
-  var leaver = radio_with(0, [1]), full = radio_with(1, [2, 3, 4, 5]), other = radio_with(2, [])
-  leaver.prepare_to_leave()
-  other.prepare_to_leave()
-  leaver.listen_to(edit full)
-  leaver.listen_to(edit other)
-  expect leaver.offer(0) is none
+  var departing = radio_with(0, [1]), full = radio_with(1, [2, 3, 4, 5]), other = radio_with(2, [])
+  departing.give_notice()
+  other.give_notice()
+  departing.listen_to(edit full)
+  departing.listen_to(edit other)
+  expect departing.offer(0) is none
 }
 
 test "a departing radio refuses readings, and its next beacon stops them coming" {
-  var sender = radio_with(0, [1, 2, 3, 4]), leaver = radio_with(1, [])
-  sender.listen_to(edit leaver)
-  leaver.prepare_to_leave()
-  expect leaver.receive(sender.must_offer()) is none
-  sender.listen_to(edit leaver, now: 1)
+  var sender = radio_with(0, [1, 2, 3, 4]), departing = radio_with(1, [])
+  sender.listen_to(edit departing)
+  departing.give_notice()
+  expect departing.receive(sender.must_offer()) is none
+  sender.listen_to(edit departing, now: 1)
   expect sender.offer(1) is none
 }
 
@@ -162,9 +162,9 @@ test "a radio stops sending to a neighbor that has gone silent, unless it has ac
 }
 
 test "a departing radio refuses even its own sensor's reading" {
-  var leaver = radio_with(0, [1])
-  leaver.prepare_to_leave()
-  expect not leaver.store(reading(2)) and leaver.times() == [1]
+  var departing = radio_with(0, [1])
+  departing.give_notice()
+  expect not departing.store(reading(2)) and departing.times() == [1]
 }
 
 test "a moved radio sends nothing until it hears a beacon, and then trusts the link as a new one" {
@@ -256,8 +256,8 @@ fn patient_radio(times: [Seconds], hop_penalty: u32 = 1) -> Radio {
 }
 
 // Hears the next beacon of node 1, which is the radio's only neighbor.
-fn Radio.hear_of(edit self, readings: u32, blanks: BlankCount = 0, role: Role = :relay) {
-  number = @neighbors.known.first().map(known => known.last_beacon + 1) else 0
+fn Radio.hear_of(edit self, readings: u32, blanks: BlankCount = 0, role: Role = :staying) {
+  number = @neighbors.known.first().map(known => known.last_beacon_number + 1) else 0
   @hear(Beacon { advert: Advert { from: 1, role, readings, blanks }, number }, 0)
 }
 
@@ -273,10 +273,10 @@ test "a radio that runs out of patience makes just enough blanks, and sends on i
 test "blanks are made for the neighbor with room that needs fewest, counting its penalty" {
   var radio = patient_radio([1])
   for (from, role, readings, blanks) in [
-    (1, Role.relay, 4, 0),
-    (2, :leaving, 0, 0),
-    (3, :relay, 0, 6),
-    (4, :relay, 0, 7),
+    (1, Role.staying, 4, 0),
+    (2, :departing, 0, 0),
+    (3, :staying, 0, 6),
+    (4, :staying, 0, 7),
   ] {
     advert = Advert { from, role, readings: u32(readings), blanks }
     radio.hear(Beacon { advert, number: 0 }, 0)
@@ -294,7 +294,7 @@ test "a radio makes blanks to get over a weak link to a gateway" {
 }
 
 test "a turn with no room in sight isn't stuck, and neither it nor an outage restarts the count" {
-  (readings, role) = each((u32(4), Role.relay), (u32(0), Role.leaving))
+  (readings, role) = each((u32(4), Role.staying), (u32(0), Role.departing))
   var radio = patient_radio([1])
   expect radio.turns(5).all(turn => turn is :wait)
   radio.hear_of(readings: 0)
@@ -336,24 +336,24 @@ fn radio_with_blanks() -> Radio {
 
 test "blanks take no room, and are advertised beside the readings" {
   var radio = radio_with_blanks()
-  expect radio.beacon(0)?.advert == Advert { from: 0, role: :relay, readings: 1, blanks: 9 }
+  expect radio.beacon(0)?.advert == Advert { from: 0, role: :staying, readings: 1, blanks: 9 }
   expect radio.store(reading(2)) and radio.store(reading(3))
   ack = radio.must_accept(Transfer { from: 1, to: 0, ticket: 0, reading: reading(4) })
-  expect ack.advert == Advert { from: 0, role: :relay, readings: 4, blanks: 9 }
+  expect ack.advert == Advert { from: 0, role: :staying, readings: 4, blanks: 9 }
 }
 
 test "a radio keeps its blanks while it's off, and drops them when it's moved or gets notice" {
   var radio = radio_with_blanks()
   radio.note_switched_off()
   expect radio.blanks == 9
-  if each(true, false) { radio.note_moved() } else { radio.prepare_to_leave() }
+  if each(true, false) { radio.note_moved() } else { radio.give_notice() }
   expect radio.blanks == 0 and radio.times() == [1]
 }
 
 test "a restarted radio advertises its readings and no blanks" {
   var radio = radio_with_blanks()
   radio.restart()
-  expect radio.beacon(0)?.advert == Advert { from: 0, role: :relay, readings: 1, blanks: 0 }
+  expect radio.beacon(0)?.advert == Advert { from: 0, role: :staying, readings: 1, blanks: 0 }
 }
 
 test "blanks can outnumber an Int" {
@@ -383,8 +383,8 @@ test "a full radio takes a blank, which calls for a beacon, and a departing radi
   var radio = patient_radio([1, 2, 3, 4])
   expect radio.beacon(0) is not none
   radio.receive_blank()
-  expect radio.beacon(1)?.advert == Advert { from: 0, role: :relay, readings: 4, blanks: 1 }
-  radio.prepare_to_leave()
+  expect radio.beacon(1)?.advert == Advert { from: 0, role: :staying, readings: 4, blanks: 1 }
+  radio.give_notice()
   radio.receive_blank()
   expect radio.blanks == 0
 }

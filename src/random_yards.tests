@@ -8,7 +8,7 @@ pub fn random_scenario(seed: Int, has_patience: Bool) -> Text {
   text += "penalty {rng.below(3)}\ngateway G 0,0 tier 2\ngateway H 6,2 tier 1\n"
   for id in 0..12 { text += "reefers {rng.between(1, 5)},{rng.below(3)} C{id}\n" }
   for step in 0..12 {
-    name = "C{rng.between(step, 11)}"  // Only those before `step` can have departed.
+    name = "C{rng.between(step, 11)}"  // Only those before `step` can have left.
     spot = "{rng.between(1, 5)},{rng.below(3)}"
     span = "{rng.below(40)}s"
     event = match rng.below(8) {

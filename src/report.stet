@@ -44,14 +44,14 @@ pub fn containers(outcome: Outcome) -> Text uses nothing {
 }
 
 fn fates(outcome: Outcome) -> Text {
-  skipped = outcome.network.congestion.sum(radio => radio.skipped)
+  no_room = outcome.network.congestion.sum(radio => radio.no_room)
   missed = outcome.network.missed_in_outages
   var rows: List<List<Text>> = [
-    ["taken", "{outcome.network.nodes.stored.size + skipped}"],
+    ["taken", "{outcome.network.nodes.stored.size + no_room}"],
     ["delivered", "{outcome.network.nodes.ledger.deliveries.size}"],
     ["still queued", "{outcome.still_queued.size}"],
     ["left undelivered", "{outcome.left_with.sum(ids => ids.size)}"],
-    ["no room in own radio", "{skipped}"],
+    ["no room in own radio", "{no_room}"],
   ]
   if missed > 0 { rows.push(["missed in outages", "{missed}"]) }
 
@@ -129,7 +129,7 @@ fn congestion(outcome: Outcome) -> Text {
   for id in worst.first_items(congested_rows) {
     radio = radios[id]
     full_for = time(radio.seconds_full)
-    rows.push([name(outcome, id), "{radio.peak}", full_for, "{radio.refusals}", "{radio.skipped}"])
+    rows.push([name(outcome, id), "{radio.peak}", full_for, "{radio.refusals}", "{radio.no_room}"])
   }
 
   section("Most congested radios", [:left, :right, :right, :right, :right], rows)

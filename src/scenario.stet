@@ -17,8 +17,8 @@ pub type Action =
   | raise_mast(NodeId, Spot, tier: u32)
   | arrive(NodeId, Spot)
   | move(NodeId, Spot)
-  | give_notice(NodeId)  // The container is told that it's about to leave.
-  | leave(NodeId)
+  | give_notice(NodeId)  // A `depart` line does this at once, and the container is then departing.
+  | leave(NodeId)        // This follows when the notice runs out.
   | outage(NodeId, until: Seconds)
   | restart(NodeId)
   | interfere(Interference)

@@ -40,6 +40,6 @@ check "$(figure 'copies dropped at gateways')" -gt 0
 
 queued=$(figure 'still queued')
 left=$(figure 'left undelivered')
-skipped=$(figure 'no room in own radio')
-check "$((delivered + queued + left + skipped))" -eq "$(figure taken)"
+no_room=$(figure 'no room in own radio')
+check "$((delivered + queued + left + no_room))" -eq "$(figure taken)"
 check "$((delivered * 100 / $(figure taken)))" -ge 80
