@@ -8,7 +8,7 @@ fn two_radios() -> Nodes {
   nodes
 }
 
-fn Nodes.must_offer(edit self, from: NodeId, to: NodeId) -> Transfer {
+fn Nodes.must_send(edit self, from: NodeId, to: NodeId) -> Transfer {
   @deliver_beacon(@beacon(to, 0) else panic("a beacon is due"), from, 0)
   :send_reading(transfer) = @take_turn(from, 0) else panic("a transfer is due")
   transfer
@@ -20,22 +20,22 @@ fn Nodes.complete(edit self, transfer: Transfer) {
 
 test "a reading that has come back survives a repeat of the transfer that took it away" {
   var nodes = two_radios()
-  outward = nodes.must_offer(0, 1)
+  outward = nodes.must_send(0, 1)
   nodes.complete(outward)
-  nodes.complete(nodes.must_offer(1, 0))
+  nodes.complete(nodes.must_send(1, 0))
   nodes.complete(outward)
   expect nodes.devices.map(device => device.carried()) == [[reading.id], []]
 }
 
 test "a reading survives when two radios that hold it pass it to each other at once" {
   var nodes = two_radios()
-  outward = nodes.must_offer(0, 1)
+  outward = nodes.must_send(0, 1)
   outward_ack = nodes.deliver_transfer(outward, 0) else panic("there's room")
 
   // A second reading makes the way back downhill.
   second = ReadingId { origin: 1, taken_at: 0 }
   expect nodes.store(Reading { ..reading, id: second })
-  back_ack = nodes.deliver_transfer(nodes.must_offer(1, 0), 0) else panic("there's room")
+  back_ack = nodes.deliver_transfer(nodes.must_send(1, 0), 0) else panic("there's room")
 
   nodes.deliver_ack(outward_ack, 0)
   nodes.deliver_ack(back_ack, 0)
@@ -44,7 +44,7 @@ test "a reading survives when two radios that hold it pass it to each other at o
 
 test "a transfer to a container that has just left isn't acknowledged" {
   var nodes = two_radios()
-  transfer = nodes.must_offer(0, 1)
+  transfer = nodes.must_send(0, 1)
   nodes.give_notice(1)
   nodes.leave(1, 0)
   expect nodes.deliver_transfer(transfer, 0) is none
@@ -53,7 +53,7 @@ test "a transfer to a container that has just left isn't acknowledged" {
 
 test "a transfer from a container that has just left still arrives" {
   var nodes = two_radios()
-  transfer = nodes.must_offer(0, 1)
+  transfer = nodes.must_send(0, 1)
   nodes.give_notice(0)
   nodes.leave(0, 0)
   nodes.complete(transfer)

@@ -75,14 +75,20 @@ pub type Radio {
     wait_or_make_blanks,
     pass_blank,
     receive_blank,
+    forget_surroundings,
     note_moved,
     restart,
     give_notice,
   ] { @blanks == old @blanks }
   claim if @tuning.patience is some(patience) { @stuck_turns < patience }
-  claim every method except [take_turn, wait_or_make_blanks, note_moved, restart] {
-    @stuck_turns == old @stuck_turns
-  }
+  claim every method except [
+    take_turn,
+    send_reading,
+    wait_or_make_blanks,
+    forget_surroundings,
+    note_moved,
+    restart,
+  ] { @stuck_turns == old @stuck_turns }
   // Until the last beacon is superseded, the radio has advertised nothing else.
   claim if @last_beacon is some(last) and not last.is_superseded {
     every advert in @standing_adverts { advert == last.beacon.advert }
@@ -252,16 +258,21 @@ pub fn Radio.note_switched_off(edit self) {
   @neighbors.note_switched_off()
 }
 
-// After a move, nothing that the radio learned of its links or of the slope still holds. It won't
-// blame a new link for a transfer that went unanswered on an old one.
-pub fn Radio.note_moved(edit self) {
-  claim @neighbors.known.is_empty() and @queue == old @queue
-  claim @blanks == 0 and @stuck_turns == 0
-
+// Drops all that the radio has learned of its links and of the slope. So it won't blame a new link
+// for a transfer that went unanswered on an old one.
+fn Radio.forget_surroundings(edit self) {
   @neighbors = Neighbors.new()
   @awaited = none
   @blanks = 0
   @stuck_turns = 0
+}
+
+// After a move, nothing that the radio learned of its surroundings still holds.
+pub fn Radio.note_moved(edit self) {
+  claim @neighbors.known.is_empty() and @queue == old @queue
+  claim @blanks == 0 and @stuck_turns == 0
+
+  @forget_surroundings()
 }
 
 // A restart loses all that a move does, and the receipts too. The radio keeps its notice, and goes
@@ -270,7 +281,7 @@ pub fn Radio.note_moved(edit self) {
 pub fn Radio.restart(edit self) {
   claim @is_fresh() and @queue == old @queue
 
-  @note_moved()
+  @forget_surroundings()
   @receipts = Map()
   if edit @last_beacon is some(last) { last.is_superseded = true }
 }
@@ -283,30 +294,32 @@ pub fn Radio.give_notice(edit self) {
   @blanks = 0
 }
 
+// Counts last turn's transfer against its link if it went unanswered, and forgets silent neighbors.
+fn Radio.update_records(edit self, now: Seconds) {
+  claim @awaited is none
+  claim every neighbor in old @neighbors.known {
+    if now - neighbor.heard_at <= 40 { @neighbors.has_on_record(neighbor.advert) }
+  }
+
+  if @awaited.take() is some(unanswered) { @neighbors.note_no_ack(unanswered.to) }
+  @neighbors.forget_silent(now)
+}
+
 fn Radio.next_hop(self) -> Neighbor? {
   if @is_departing { return @neighbors.roomiest(@tuning.capacity) }
   @neighbors.steepest(:reading, @backlog(), @tuning)
 }
 
-// Brings the records up to date, and returns this second's transfer of a reading, if there's one to
-// make. The reading stays in the queue until it's acknowledged. A retry is a new decision, so it
-// may go to another neighbor.
-fn Radio.offer(edit self, now: Seconds) -> Transfer? {
-  if @awaited.take() is some(unanswered) { @neighbors.note_no_ack(unanswered.to) }
-  @neighbors.forget_silent(now)
+// The reading stays in the queue until it's acknowledged. A retry is a new decision, so it may go
+// to another neighbor.
+fn Radio.send_reading(edit self, to: NodeId) -> Turn {
+  proved require @queue.size > 0
 
-  if @queue.is_empty() { return none }
-  chosen = try @next_hop()
   oldest = @queue[0]
-  transfer = Transfer {
-    from: @id,
-    to: chosen.advert.from,
-    ticket: oldest.ticket,
-    reading: oldest.reading,
-  }
-
+  transfer = Transfer { from: @id, to, ticket: oldest.ticket, reading: oldest.reading }
   @awaited = transfer
-  transfer
+  @stuck_turns = 0
+  :send_reading(transfer)
 }
 
 // Called on a turn when the radio has a reading that no neighbor qualifies for.
@@ -412,12 +425,11 @@ pub fn Radio.take_turn(edit self, now: Seconds) -> Turn {
     :send_reading(_) | :wait => old @blanks
   }
 
-  if @offer(now) is some(transfer) {
-    @stuck_turns = 0
-    return :send_reading(transfer)
-  }
-
-  if @queue.is_empty() { @pass_blank() } else { @wait_or_make_blanks() }
+  // Whatever the radio does next goes by its records, so they come first.
+  @update_records(now)
+  if @queue.is_empty() { return @pass_blank() }
+  chosen = @next_hop() else return @wait_or_make_blanks()
+  @send_reading(chosen.advert.from)
 }
 
 pub fn Radio.receive_blank(edit self) {

@@ -17,7 +17,10 @@ fn Radio.listen_to(edit self, edit other: Radio, now: Seconds = 0) {
   @hear(other.beacon(now) else panic("a beacon is due"), now)
 }
 
-fn Radio.must_offer(edit self) -> Transfer { @offer(0) else panic("a transfer is due") }
+fn Radio.must_send(edit self) -> Transfer {
+  :send_reading(transfer) = @take_turn(0) else panic("a transfer is due")
+  transfer
+}
 
 fn Radio.must_accept(edit self, transfer: Transfer) -> Ack {
   @receive(transfer) else panic("there's room")
@@ -26,11 +29,9 @@ fn Radio.must_accept(edit self, transfer: Transfer) -> Ack {
 test "readings move, oldest first, until the queues are level" {
   var sender = radio_with(0, [1, 2, 3, 4]), receiver = radio_with(1, [])
   sender.listen_to(edit receiver)
-  for _ in 0..2 {
-    sender.hear_ack(receiver.must_accept(sender.must_offer()), 0)
-  }
+  for _ in 0..2 { sender.hear_ack(receiver.must_accept(sender.must_send()), 0) }
 
-  expect sender.offer(0) is none
+  expect sender.take_turn(0) is :wait
   expect sender.times() == [3, 4] and receiver.times() == [1, 2]
 }
 
@@ -39,19 +40,19 @@ test "a radio that has filled up since its beacon refuses in silence, and accept
   sender.listen_to(edit receiver)
   for time in 5..9 { expect receiver.store(reading(time)) }
   expect not receiver.store(reading(9))
-  expect receiver.receive(sender.must_offer()) is none
+  expect receiver.receive(sender.must_send()) is none
   expect sender.times() == [1, 2, 3, 4] and receiver.times() == [5, 6, 7, 8]
 
   receiver.hear_ack(Ack { advert: sender.advert(), to: 1, ticket: 0 }, 0)
-  _ = receiver.must_accept(sender.must_offer())
+  _ = receiver.must_accept(sender.must_send())
   expect receiver.times() == [6, 7, 8, 1]
 }
 
 test "a retry after a lost acknowledgment makes no second copy in that neighbor" {
   var sender = radio_with(0, [1, 2, 3]), receiver = radio_with(1, [])
   sender.listen_to(edit receiver)
-  late_ack = receiver.must_accept(sender.must_offer())
-  sender.hear_ack(receiver.must_accept(sender.must_offer()), 0)
+  late_ack = receiver.must_accept(sender.must_send())
+  sender.hear_ack(receiver.must_accept(sender.must_send()), 0)
   sender.hear_ack(late_ack, 0)
   expect sender.times() == [2, 3] and receiver.times() == [1]
 }
@@ -82,12 +83,12 @@ test "a full or departing radio refuses even a reading that it holds" {
 test "a reading that's accepted again on its way out stays, and the link isn't blamed" {
   var sender = radio_with(0, [1, 2, 3]), receiver = radio_with(1, [])
   sender.listen_to(edit receiver)
-  outward = sender.must_offer()
+  outward = sender.must_send()
   _ = sender.must_accept(Transfer { from: 2, to: 0, ticket: 7, reading: reading(1) })
   sender.hear_ack(receiver.must_accept(outward), 0)
   expect sender.times() == [1, 2, 3]
 
-  sender.hear_ack(receiver.must_accept(sender.must_offer()), 0)
+  sender.hear_ack(receiver.must_accept(sender.must_send()), 0)
   expect sender.times() == [2, 3] and receiver.times() == [1]
   expect sender.neighbors.known.map(each => each.quality) == [78]
 }
@@ -105,14 +106,14 @@ test "a radio turns to another neighbor when one stops answering" {
   var sender = radio_with(0, [1, 2, 3, 4]), silent = radio_with(1, []), other = radio_with(2, [5])
   sender.listen_to(edit silent)
   sender.listen_to(edit other)
-  expect List.filled_by(4, _ => sender.must_offer().to) == [1, 1, 1, 2]
+  expect List.filled_by(4, _ => sender.must_send().to) == [1, 1, 1, 2]
 }
 
 test "an acknowledgment raises the link's quality" {
   var sender = radio_with(0, [1, 2]), receiver = radio_with(1, [])
   sender.listen_to(edit receiver)
-  sender.hear_ack(receiver.must_accept(sender.must_offer()), 0)
-  expect sender.offer(1) is none
+  sender.hear_ack(receiver.must_accept(sender.must_send()), 0)
+  expect sender.take_turn(1) is :wait
   expect sender.neighbors.known.map(each => each.quality) == [74]
 }
 
@@ -129,9 +130,9 @@ test "a beacon goes out when the backlog changes, and otherwise every ten second
 test "a departing radio hands everything to a neighbor with a longer queue" {
   var departing = radio_with(0, [1]), staying = radio_with(1, [2, 3, 4])
   departing.listen_to(edit staying)
-  expect departing.offer(0) is none
+  expect departing.take_turn(0) is :wait
   departing.give_notice()
-  departing.hear_ack(staying.must_accept(departing.must_offer()), 0)
+  departing.hear_ack(staying.must_accept(departing.must_send()), 0)
   expect departing.times().is_empty() and staying.times() == [2, 3, 4, 1]
 }
 
@@ -141,24 +142,24 @@ test "a departing radio offers nothing to a full neighbor, or to one that's depa
   other.give_notice()
   departing.listen_to(edit full)
   departing.listen_to(edit other)
-  expect departing.offer(0) is none
+  expect departing.take_turn(0) is :wait
 }
 
 test "a departing radio refuses readings, and its next beacon stops them coming" {
   var sender = radio_with(0, [1, 2, 3, 4]), departing = radio_with(1, [])
   sender.listen_to(edit departing)
   departing.give_notice()
-  expect departing.receive(sender.must_offer()) is none
+  expect departing.receive(sender.must_send()) is none
   sender.listen_to(edit departing, now: 1)
-  expect sender.offer(1) is none
+  expect sender.take_turn(1) is :wait
 }
 
 test "a radio stops sending to a neighbor that has gone silent, unless it has acknowledged since" {
   var sender = radio_with(0, [1, 2, 3, 4]), receiver = radio_with(1, [])
   sender.listen_to(edit receiver)
-  sender.hear_ack(receiver.must_accept(sender.must_offer()), 30)
-  expect sender.offer(70) is not none
-  expect sender.offer(71) is none and sender.neighbors.known.is_empty()
+  sender.hear_ack(receiver.must_accept(sender.must_send()), 30)
+  expect sender.take_turn(70) is :send_reading(_)
+  expect sender.take_turn(71) is :wait and sender.neighbors.known.is_empty()
 }
 
 test "a departing radio refuses even its own sensor's reading" {
@@ -170,23 +171,23 @@ test "a departing radio refuses even its own sensor's reading" {
 test "a moved radio sends nothing until it hears a beacon, and then trusts the link as a new one" {
   var sender = radio_with(0, [1, 2, 3, 4]), receiver = radio_with(1, [])
   sender.listen_to(edit receiver)
-  late_ack = receiver.must_accept(sender.must_offer())
+  late_ack = receiver.must_accept(sender.must_send())
   sender.note_moved()
   sender.hear_ack(late_ack, 0)
-  expect sender.offer(0) is none and sender.times() == [2, 3, 4]
+  expect sender.take_turn(0) is :wait and sender.times() == [2, 3, 4]
 
   sender.listen_to(edit receiver, now: 1)
-  expect sender.offer(1) is not none  // This one is never answered.
+  expect sender.take_turn(1) is :send_reading(_)  // This one is never answered.
   sender.note_moved()
   sender.listen_to(edit receiver, now: 11)
-  expect sender.offer(11) is not none
+  expect sender.take_turn(11) is :send_reading(_)
   expect sender.neighbors.known.map(each => each.quality) == [70]
 }
 
 test "a moved radio still knows a retry, and its neighbors still take its beacons as new" {
   var sender = radio_with(0, [1, 2, 3, 4]), receiver = radio_with(1, [])
   sender.listen_to(edit receiver)
-  transfer = sender.must_offer()
+  transfer = sender.must_send()
   ack = receiver.must_accept(transfer)
   receiver.hear_ack(Ack { ..ack, to: 1, ticket: 0 }, 0)
   receiver.note_moved()
@@ -200,12 +201,12 @@ test "a moved radio still knows a retry, and its neighbors still take its beacon
 test "a restarted radio sends nothing until it hears a beacon, and awaits no acknowledgment" {
   var sender = radio_with(0, [1, 2, 3, 4]), receiver = radio_with(1, [])
   sender.listen_to(edit receiver)
-  expect sender.offer(0) is not none  // This one is never answered.
+  expect sender.take_turn(0) is :send_reading(_)  // This one is never answered.
   sender.restart()
-  if each(true, false) { expect sender.offer(1) is none }
+  if each(true, false) { expect sender.take_turn(1) is :wait }
 
   sender.listen_to(edit receiver, now: 10)
-  expect sender.offer(10) is not none and sender.times() == [1, 2, 3, 4]
+  expect sender.take_turn(10) is :send_reading(_) and sender.times() == [1, 2, 3, 4]
   expect sender.neighbors.known.map(each => each.quality) == [70]
 }
 
@@ -223,20 +224,20 @@ test "a restarted radio takes a retry as new, but doesn't hold its reading twice
 test "a neighbor doesn't take a restarted radio's next reading for a retry" {
   var sender = radio_with(0, [1, 2, 3, 4]), receiver = radio_with(1, [])
   sender.listen_to(edit receiver)
-  sender.hear_ack(receiver.must_accept(sender.must_offer()), 0)
+  sender.hear_ack(receiver.must_accept(sender.must_send()), 0)
   sender.restart()
   sender.listen_to(edit receiver)
-  sender.hear_ack(receiver.must_accept(sender.must_offer()), 0)
+  sender.hear_ack(receiver.must_accept(sender.must_send()), 0)
   expect sender.times() == [3, 4] and receiver.times() == [1, 2]
 }
 
 test "a neighbor still knows a retry from a radio that has restarted" {
   var sender = radio_with(0, [1, 2, 3, 4]), receiver = radio_with(1, [])
   sender.listen_to(edit receiver)
-  _ = receiver.must_accept(sender.must_offer())
+  _ = receiver.must_accept(sender.must_send())
   sender.restart()
   sender.listen_to(edit receiver)
-  expect receiver.is_retry(sender.must_offer())
+  expect receiver.is_retry(sender.must_send())
 }
 
 test "restarts call for one beacon, which a neighbor takes as the next, with none missed" {
@@ -283,7 +284,7 @@ test "blanks are made for the neighbor with room that needs fewest, counting its
     if from == 3 { radio.hear(Beacon { advert, number: 30 }, 0) }  // This link loses a lot.
   }
 
-  expect radio.turns(3)[2] == :make_blanks(8) and radio.must_offer().to == 4
+  expect radio.turns(3)[2] == :make_blanks(8) and radio.must_send().to == 4
 }
 
 test "a radio makes blanks to get over a weak link to a gateway" {
