@@ -24,44 +24,62 @@ data SentBeacon {
 pub type Radio {
   pub readonly id: NodeId,
   pub readonly tuning: Tuning,
+
   pub readonly queue: Deque<Queued> = Deque(),  // The reading that has waited longest is first.
-  pub readonly blanks: BlankCount = 0,
-  stuck_turns: u32 = 0,  // Since it last sent a reading, made blanks, was moved or restarted.
-  pub readonly neighbors: Neighbors = Neighbors.new(),
-  pub readonly is_departing: Bool = false,
+  held: Set<ReadingId> = Set(),  // What's in the queue, which may be too long to search.
+
   pub readonly next_ticket: Ticket = 0,
   // The last ticket that was accepted from each sender.
   pub readonly receipts: Map<NodeId, Ticket> = Map(),
-  held: Set<ReadingId> = Set(),  // What's in the queue, which may be too long to search.
-  awaited: Transfer? = none,     // The last transfer, until it's acknowledged.
+  awaited: Transfer? = none,  // The last transfer, until it's acknowledged.
+
+  pub readonly is_departing: Bool = false,
+
+  pub readonly blanks: BlankCount = 0,
+  stuck_turns: u32 = 0,  // Since it last sent a reading, made blanks, was moved or restarted.
+
   last_beacon: SentBeacon? = none,
   // What a neighbor that misses no frame may be going by: the advert in the last beacon, and the
   // one in each acknowledgment since.
   standing_adverts: ProofOnly<List<Advert>> = proof_only([]),
+
+  pub readonly neighbors: Neighbors = Neighbors.new(),
 }
+  // A radio always signs with the same id, and goes by the same settings.
+  claim every method { @id == old @id and @tuning == old @tuning }
+
+  // The queue
+  // It never outgrows its capacity.
   claim @queue.size <= @tuning.capacity
   // No reading is held twice.
   claim every later in 0..@queue.size {
     every earlier in 0..later { @queue[earlier].reading.id != @queue[later].reading.id }
   }
+  // `held` has all that's in the queue and nothing else, so no new reading is taken for a copy.
   claim every queued in @queue { @held.has(queued.reading.id) }
   claim every id in @held { @holds(id) }
-  // No two readings in the queue share a ticket.
+  // Only an acknowledgment can remove a reading, and only receiving it again can change its ticket.
+  claim every method except [hear_ack, receive, renew_first_ticket] {
+    every queued in old @queue { @queue.has(queued) }
+  }
+
+  // Tickets
+  // No two readings in the queue share a ticket, so an acknowledgment can't remove the wrong one.
   claim every later in 0..@queue.size {
     every earlier in 0..later { @queue[earlier].ticket != @queue[later].ticket }
   }
-  claim every queued in @queue { queued.ticket < @next_ticket }
   // A ticket is never given again, so it names one reading for good.
+  claim every queued in @queue { queued.ticket < @next_ticket }
   claim every method {
     @next_ticket >= old @next_ticket and every queued in @queue {
       queued.ticket >= old @next_ticket or (old @queue).has(queued)
     }
   }
-  claim every method except [hear_ack, receive, renew_first_ticket] {
-    every queued in old @queue { @queue.has(queued) }
-  }
+  // Only a restart loses the receipts, so a radio still knows a retry after a move.
   claim every method except [receive, restart] { identical(@receipts, old @receipts) }
-  claim every method { @id == old @id and @tuning == old @tuning }
+
+  // Notice
+  // Only notice makes a radio departing, and nothing takes it back, not even a restart.
   claim every method except [give_notice] { @is_departing == old @is_departing }
   // Once it has notice, a radio takes on nothing more.
   claim every method {
@@ -69,7 +87,11 @@ pub type Radio {
       @is_departing and every queued in @queue { (old @queue).has(queued) }
     }
   }
+
+  // Blanks
+  // A departing radio has none, so it spends no turn on one.
   claim if @is_departing { @blanks == 0 }
+  // They come and go only on a turn, by a neighbor's blank, or with a move, a restart or notice.
   claim every method except [
     take_turn,
     wait_or_make_blanks,
@@ -80,7 +102,9 @@ pub type Radio {
     restart,
     give_notice,
   ] { @blanks == old @blanks }
+  // The count of stuck turns can't slip past `patience` with no blanks made.
   claim if @tuning.patience is some(patience) { @stuck_turns < patience }
+  // Only a turn, a move or a restart changes that count. An outage doesn't.
   claim every method except [
     take_turn,
     send_reading,
@@ -89,16 +113,21 @@ pub type Radio {
     note_moved,
     restart,
   ] { @stuck_turns == old @stuck_turns }
+
+  // Beacons
   // Until the last beacon is superseded, the radio has advertised nothing else.
   claim if @last_beacon is some(last) and not last.is_superseded {
     every advert in @standing_adverts { advert == last.beacon.advert }
   }
+  // That can't be met by forgetting what was advertised.
   claim every method except [beacon, receive] { @standing_adverts == old @standing_adverts }
   // A beacon stays owed until it's sent, and nothing else changes the number that it will have.
   claim every method except [beacon] {
     @next_beacon_number() == (old self).next_beacon_number()
       and if (old self).owes_beacon() { @owes_beacon() }
   }
+
+  // Records of neighbors
   // Only a frame from a neighbor can put a backlog or a role on record.
   claim every method except [hear, hear_ack] {
     every neighbor in @neighbors.known { (old @neighbors).has_on_record(neighbor.advert) }
@@ -154,6 +183,8 @@ fn Radio.advert(self) -> Advert {
   }
 }
 
+// The queue and its tickets
+
 // Says that `after` is `before` with `reading` added at the back.
 spec fn is_extended(before: Deque<Queued>, after: Deque<Queued>, reading: Reading) -> Bool {
   after.size == before.size + 1
@@ -199,6 +230,8 @@ pub fn Radio.store(edit self, reading: Reading) -> Bool {
   @enqueue(reading)
   true
 }
+
+// Beacons
 
 // Says that the radio has to send a beacon at its next chance, even if it has no news.
 spec fn Radio.owes_beacon(self) -> Bool {
@@ -252,47 +285,7 @@ pub fn Radio.hear(edit self, beacon: Beacon, now: Seconds) {
   @neighbors.hear(beacon, now)
 }
 
-pub fn Radio.note_switched_off(edit self) {
-  claim @queue == old @queue
-
-  @neighbors.note_switched_off()
-}
-
-// Drops all that the radio has learned of its links and of the slope. So it won't blame a new link
-// for a transfer that went unanswered on an old one.
-fn Radio.forget_surroundings(edit self) {
-  @neighbors = Neighbors.new()
-  @awaited = none
-  @blanks = 0
-  @stuck_turns = 0
-}
-
-// After a move, nothing that the radio learned of its surroundings still holds.
-pub fn Radio.note_moved(edit self) {
-  claim @neighbors.known.is_empty() and @queue == old @queue
-  claim @blanks == 0 and @stuck_turns == 0
-
-  @forget_surroundings()
-}
-
-// A restart loses all that a move does, and the receipts too. The radio keeps its notice, and goes
-// on numbering its tickets and beacons. If those began again, a neighbor could take a new reading
-// for a retry and drop it, and would ignore the new beacons as late ones.
-pub fn Radio.restart(edit self) {
-  claim @is_fresh() and @queue == old @queue
-
-  @forget_surroundings()
-  @receipts = Map()
-  if edit @last_beacon is some(last) { last.is_superseded = true }
-}
-
-// From now on, the radio refuses readings and hands off the ones that it has.
-pub fn Radio.give_notice(edit self) {
-  claim @is_departing and @queue == old @queue and @blanks == 0
-
-  @is_departing = true
-  @blanks = 0
-}
+// Taking a turn
 
 // Counts last turn's transfer against its link if it went unanswered, and forgets silent neighbors.
 fn Radio.update_records(edit self, now: Seconds) {
@@ -432,6 +425,8 @@ pub fn Radio.take_turn(edit self, now: Seconds) -> Turn {
   @send_reading(chosen.advert.from)
 }
 
+// Receiving transfers and acknowledgments
+
 pub fn Radio.receive_blank(edit self) {
   claim @blanks == if @is_departing { 0 } else { old @blanks + 1 }
   claim @queue == old @queue and @neighbors == old @neighbors
@@ -525,4 +520,48 @@ pub fn Radio.hear_ack(edit self, ack: Ack, now: Seconds) {
     @queue.pop_front()
     prove every at in 0..@queue.size { @queue[at] == (old @queue)[at + 1] }
   }
+}
+
+// Outages, moves, restarts and notice
+
+pub fn Radio.note_switched_off(edit self) {
+  claim @queue == old @queue
+
+  @neighbors.note_switched_off()
+}
+
+// Drops all that the radio has learned of its links and of the slope. So it won't blame a new link
+// for a transfer that went unanswered on an old one.
+fn Radio.forget_surroundings(edit self) {
+  @neighbors = Neighbors.new()
+  @awaited = none
+  @blanks = 0
+  @stuck_turns = 0
+}
+
+// After a move, nothing that the radio learned of its surroundings still holds.
+pub fn Radio.note_moved(edit self) {
+  claim @neighbors.known.is_empty() and @queue == old @queue
+  claim @blanks == 0 and @stuck_turns == 0
+
+  @forget_surroundings()
+}
+
+// A restart loses all that a move does, and the receipts too. The radio keeps its notice, and goes
+// on numbering its tickets and beacons. If those began again, a neighbor could take a new reading
+// for a retry and drop it, and would ignore the new beacons as late ones.
+pub fn Radio.restart(edit self) {
+  claim @is_fresh() and @queue == old @queue
+
+  @forget_surroundings()
+  @receipts = Map()
+  if edit @last_beacon is some(last) { last.is_superseded = true }
+}
+
+// From now on, the radio refuses readings and hands off the ones that it has.
+pub fn Radio.give_notice(edit self) {
+  claim @is_departing and @queue == old @queue and @blanks == 0
+
+  @is_departing = true
+  @blanks = 0
 }
