@@ -1,9 +1,11 @@
 // The simulated network. It plays a scenario a second at a time, and carries frames between the
 // nodes, which never see the yard or each other's state.
 import random
+import ./air { Air }
 import ./frames { Blank, BlankCount, NodeId, Reading, ReadingId, Seconds, Transfer }
 import ./nodes { Nodes }
-import ./scenario { Action, Interference, Scenario }
+import ./random_streams
+import ./scenario { Action, Scenario }
 import ./yard { Link, Spot, Yard }
 
 type Sensor { rng: random.Rng, next_reading_at: Seconds }
@@ -30,16 +32,13 @@ pub type Network {
   pub readonly blanks_made: BlankCount = 0,
   pub readonly blanks_sent: Size = 0,
   seed: Int,
-  air: random.Rng,
+  air: Air,
   events_done: Size = 0,
   yard: Yard = Yard.new(),
   // The radios and gateways in the yard, in order of arrival. Each second visits only these, since
   // in a long run most containers have left or are yet to come.
   present: List<NodeId> = [],
-  sensors: List<Sensor?>,   // A reefer measures from its arrival until it gets notice.
-  links: List<List<Link>>,  // Kept from the yard, since few seconds have a move.
-  switched_off_until: List<Seconds>,
-  interference: List<Interference> = [],
+  sensors: List<Sensor?>,  // A reefer measures from its arrival until it gets notice.
 }
 
 pub fn Network.new(take scenario: Scenario, seed: Int) -> Network {
@@ -47,12 +46,10 @@ pub fn Network.new(take scenario: Scenario, seed: Int) -> Network {
   Network {
     scenario,
     seed,
-    air: random.stream(seed, 0),
+    air: Air.new(count, seed),
     congestion: List.filled(count, Congestion {}),
     nodes: Nodes.new(count),
     sensors: List.filled(count, none),
-    links: List.filled(count, List<Link>()),
-    switched_off_until: List.filled(count, 0),
   }
 }
 
@@ -75,11 +72,11 @@ pub fn Network.apply_events(edit self) {
     @events_done += 1
   }
 
-  @interference.retain(each => @now < each.until)
+  @air.drop_ended_interference(@now)
 
   var affected = Set<NodeId>()
   for spot in changed { affected.extend(@yard.within_range_of(spot)) }
-  for id in affected { @links[id] = @find_links(id) }
+  for id in affected { @air.set_links(id, @find_links(id)) }
 }
 
 fn Network.find_links(self, id: NodeId) -> List<Link> {
@@ -116,7 +113,7 @@ fn Network.apply(edit self, action: Action, edit changed: Set<Spot>) {
 
   // A restart disturbs no sensor, and ends no outage.
   claim if action is :restart(_) {
-    identical(@sensors, old @sensors) and @switched_off_until == old @switched_off_until
+    identical(@sensors, old @sensors) and @air.switched_off_until == old @air.switched_off_until
   }
 
   match action {
@@ -143,27 +140,26 @@ fn Network.apply(edit self, action: Action, edit changed: Set<Spot>) {
       changed.add(spot)
     }
     :outage(id, until) => {
-      @switched_off_until[id] = max(@switched_off_until[id], until)
+      @air.switch_off(id, until)
       if @is_switched_off(id) { @nodes.note_switched_off(id) }
     }
     :restart(id) => @nodes.restart(id)
-    :interfere(interference) => @interference.push(interference)
+    :interfere(interference) => @air.add_interference(interference)
     :give_notice(id) => {
       @sensors[id] = none
       @nodes.give_notice(id)
     }
     :leave(id) => {
       changed.add(@yard.lift(id))
-      @links[id] = []
+      @air.set_links(id, [])
       @nodes.leave(id, @now)
       @present.retain(each => each != id)
     }
   }
 }
 
-// Each sensor has its own random numbers, so that what happens on the air doesn't alter them.
 fn Network.new_sensor(self, id: NodeId) -> Sensor {
-  var rng = random.stream(@seed, id + 1)
+  var rng = random_streams.for_sensor(@seed, id)
   next_reading_at = @now + rng.below(@scenario.interval)
   Sensor { rng, next_reading_at }
 }
@@ -181,7 +177,7 @@ fn Network.take_readings(edit self) {
 fn Network.take_reading_if_due(edit self, id: NodeId) {
   // A reading that's due is counted once, as missed if its radio is off, and otherwise as taken.
   spec was_due = (old self).is_due(id)
-  spec was_switched_off = old @now < (old @switched_off_until)[id]
+  spec was_switched_off = old @now < (old @air.switched_off_until)[id]
   claim @taken() == (old self).taken() + if was_due and not was_switched_off { 1 } else { 0 }
   claim @missed_in_outages
     == old @missed_in_outages + if was_due and was_switched_off { 1 } else { 0 }
@@ -214,30 +210,23 @@ fn Network.is_full(self, id: NodeId) -> Bool {
   @nodes.devices[id] is :radio(radio) and radio.is_full()
 }
 
-fn Network.is_switched_off(self, id: NodeId) -> Bool { @now < @switched_off_until[id] }
-
-fn Network.gets_across(edit self, link: Link, is_ack: Bool) -> Bool {
-  if @is_switched_off(link.to) { return false }
-  for each in @interference {
-    if (is_ack or not each.is_only_acks) and @air.below(100) < each.percent { return false }
-  }
-
-  @air.below(100) < link.percent
-}
+fn Network.is_switched_off(self, id: NodeId) -> Bool { @air.is_switched_off(id, @now) }
 
 fn Network.reaches(edit self, from: NodeId, to: NodeId, is_ack: Bool) -> Bool {
-  link = @links[from].first_where(each => each.to == to) else return false
+  link = @air.link(from, to) else return false
   if not @nodes.is_present(to) { panic("a link ends at a device") }
-  @gets_across(link, is_ack)
+  @air.gets_across(link, @now, is_ack)
 }
 
 fn Network.send_beacons(edit self) {
   for id in copy @present {
     if @is_switched_off(id) { continue }
     beacon = @nodes.beacon(id, @now) else continue
-    for at in 0..@links[id].size {
-      link = @links[id][at]
-      if @gets_across(link, is_ack: false) { @nodes.deliver_beacon(beacon, link.to, @now) }
+    for at in 0..@air.links[id].size {
+      link = @air.links[id][at]
+      if @air.gets_across(link, @now, is_ack: false) {
+        @nodes.deliver_beacon(beacon, link.to, @now)
+      }
     }
   }
 }

@@ -112,7 +112,7 @@ test "the kept nodes and links are the yard's, after any moves and departures" (
     network.run_until(time)
     expect network.present
       == List.filled_by(13, id => NodeId(id)).filter(id => network.nodes.is_present(id))
-    expect network.links == List.filled_by(13, id => network.find_links(id))
+    expect network.air.links == List.filled_by(13, id => network.find_links(id))
   }
 }
 
@@ -168,7 +168,7 @@ test "as the stacks shift, nodes are linked and heard only where no steel is bet
     cells[0] = [0, 0, 2]
     for id, cell in cells {
       in_sight = cells.keys().filter(other => is_in_sight(cell, cells[other], boxes)).sorted()
-      expect network.links[id].map(link => link.to).sorted() == in_sight
+      expect network.air.links[id].map(link => link.to).sorted() == in_sight
       :radio(radio) = network.nodes.devices[id] else continue
       expect radio.neighbors.known.all(
         each => each.heard_at < now or in_sight.has(each.advert.from)
