@@ -1,14 +1,11 @@
 // The simulated network. It plays a scenario a second at a time, and carries frames between the
 // nodes, which never see the yard or each other's state.
-import random
 import ./air { Air }
-import ./frames { Blank, BlankCount, NodeId, Reading, ReadingId, Seconds, Transfer }
+import ./frames { Blank, BlankCount, NodeId, Seconds, Transfer }
 import ./nodes { Nodes }
-import ./random_streams
 import ./scenario { Action, Scenario }
+import ./sensor { Sensor }
 import ./yard { Link, Spot, Yard }
-
-type Sensor { rng: random.Rng, next_reading_at: Seconds }
 
 // A frame that a radio has sent on its turn.
 type Parcel = reading(Transfer) | blank(Blank)
@@ -128,7 +125,7 @@ fn Network.apply(edit self, action: Action, edit changed: Set<Spot>) {
       if @scenario.members[id].kind is :reefer {
         @nodes.add_radio(id, @scenario.tuning)
         @present.push(id)
-        @sensors[id] = @new_sensor(id)
+        @sensors[id] = Sensor.new(id, @scenario.interval, @now, @seed)
       }
 
       changed.add(spot)
@@ -158,12 +155,6 @@ fn Network.apply(edit self, action: Action, edit changed: Set<Spot>) {
   }
 }
 
-fn Network.new_sensor(self, id: NodeId) -> Sensor {
-  var rng = random_streams.for_sensor(@seed, id)
-  next_reading_at = @now + rng.below(@scenario.interval)
-  Sensor { rng, next_reading_at }
-}
-
 spec fn Network.is_due(self, id: NodeId) -> Bool {
   @sensors[id] is some(sensor) and sensor.next_reading_at == @now
 }
@@ -186,18 +177,13 @@ fn Network.take_reading_if_due(edit self, id: NodeId) {
   is_switched_off = @is_switched_off(id)
   edit sensor = @sensors[id] else return
   if sensor.next_reading_at != @now { return }
-  sensor.next_reading_at += @scenario.interval
   if is_switched_off {
+    sensor.miss()
     @missed_in_outages += 1
     return
   }
 
-  reading = Reading {
-    id: ReadingId { origin: id, taken_at: @now },
-    tenths_celsius: i16(sensor.rng.between(-190, -170)),
-  }
-
-  if not @nodes.store(reading) { @congestion[id].no_room += 1 }
+  if not @nodes.store(sensor.measure()) { @congestion[id].no_room += 1 }
   @note_peak(id)
 }
 

@@ -1,3 +1,5 @@
+import random
+import ./frames { Reading, ReadingId }
 import ./geometry { is_in_sight }
 import ./radio { Radio }
 import ./random_yards { random_scenario }
