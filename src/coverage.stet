@@ -9,7 +9,6 @@ pub data Coverage { container: NodeId, taken: Size, delivered: Size, stalest: In
 data History {
   arrived_at: Seconds = 0,
   until: Seconds,  // its notice, or else the end of the run
-  stored: Size = 0,
   deliveries: List<Delivery> = [],
 }
 
@@ -20,7 +19,7 @@ pub fn by_reefer(network: Network) -> List<Coverage> {
     if network.scenario.members[id].kind is not :reefer { continue }
     reefers.push(Coverage {
       container: id,
-      taken: history.stored + network.congestion[id].no_room,
+      taken: network.counters.taken[id],
       delivered: history.deliveries.size,
       stalest: stalest(history.deliveries, history.arrived_at, history.until),
     })
@@ -37,7 +36,6 @@ fn histories(network: Network) -> List<History> {
     if event.action is :give_notice(id) { all[id].until = event.at }
   }
 
-  for id in network.nodes.stored { all[id.origin].stored += 1 }
   for delivery in network.nodes.ledger.deliveries {
     all[delivery.reading.id.origin].deliveries.push(delivery)
   }

@@ -49,7 +49,8 @@ test "in any yard, each reefer's figures match a count made second by second" (
 
     expected.push(Coverage {
       container: id,
-      taken: network.nodes.stored.count(each => each.origin == id) + network.congestion[id].no_room,
+      taken: network.nodes.stored.count(each => each.origin == id)
+        + network.counters.congestion[id].no_room,
       delivered: own.size,
       stalest: ages.max() else panic("the second of arrival counts"),
     })

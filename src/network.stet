@@ -1,7 +1,8 @@
 // The simulated network. It plays a scenario a second at a time, and carries frames between the
 // nodes, which never see the yard or each other's state.
 import ./air { Air }
-import ./frames { Blank, BlankCount, NodeId, Seconds, Transfer }
+import ./counters { Counters }
+import ./frames { Blank, NodeId, Seconds, Transfer }
 import ./nodes { Nodes }
 import ./scenario { Action, Scenario }
 import ./sensor { Sensor }
@@ -10,24 +11,11 @@ import ./yard { Link, Spot, Yard }
 // A frame that a radio has sent on its turn.
 type Parcel = reading(Transfer) | blank(Blank)
 
-// What an observer saw of one radio's queue.
-pub data Congestion {
-  peak: u32 = 0,
-  seconds_full: Size = 0,  // seconds that ended with it full
-  refusals: Size = 0,      // transfers that reached it while it was full
-  no_room: Size = 0,       // its own readings that it had no room for
-}
-
 pub type Network {
   pub readonly scenario: Scenario,
   pub readonly now: Seconds = 0,
   pub readonly nodes: Nodes,
-  pub readonly congestion: List<Congestion>,
-  pub readonly missed_in_outages: Size = 0,  // readings that came due while their radio was off
-  pub readonly transfers_sent: Size = 0,
-  pub readonly acks_lost: Size = 0,
-  pub readonly blanks_made: BlankCount = 0,
-  pub readonly blanks_sent: Size = 0,
+  pub readonly counters: Counters,
   seed: Int,
   air: Air,
   events_done: Size = 0,
@@ -44,7 +32,7 @@ pub fn Network.new(take scenario: Scenario, seed: Int) -> Network {
     scenario,
     seed,
     air: Air.new(count, seed),
-    congestion: List.filled(count, Congestion {}),
+    counters: Counters.new(count),
     nodes: Nodes.new(count),
     sensors: List.filled(count, none),
   }
@@ -56,7 +44,7 @@ pub fn Network.run_until(edit self, time: Seconds) {
     @take_readings()
     @send_beacons()
     @send_transfers()
-    @count_full_radios()
+    @counters.count_full_radios(@present, @nodes)
     @now += 1
   }
 }
@@ -159,7 +147,10 @@ spec fn Network.is_due(self, id: NodeId) -> Bool {
   @sensors[id] is some(sensor) and sensor.next_reading_at == @now
 }
 
-spec fn Network.taken(self) -> Int { @nodes.stored.size + @congestion.sum(radio => radio.no_room) }
+// Counts the readings that were taken by what became of them, and not by `counters.taken`.
+spec fn Network.stored_or_given_up(self) -> Int {
+  @nodes.stored.size + @counters.congestion.sum(radio => radio.no_room)
+}
 
 fn Network.take_readings(edit self) {
   for id in copy @present { @take_reading_if_due(id) }
@@ -169,9 +160,11 @@ fn Network.take_reading_if_due(edit self, id: NodeId) {
   // A reading that's due is counted once, as missed if its radio is off, and otherwise as taken.
   spec was_due = (old self).is_due(id)
   spec was_switched_off = old @now < (old @air.switched_off_until)[id]
-  claim @taken() == (old self).taken() + if was_due and not was_switched_off { 1 } else { 0 }
-  claim @missed_in_outages
-    == old @missed_in_outages + if was_due and was_switched_off { 1 } else { 0 }
+  spec newly_taken = if was_due and not was_switched_off { 1 } else { 0 }
+  claim @counters.taken.sum() == (old @counters).taken.sum() + newly_taken
+  claim @stored_or_given_up() == (old self).stored_or_given_up() + newly_taken
+  claim @counters.missed_in_outages
+    == old @counters.missed_in_outages + if was_due and was_switched_off { 1 } else { 0 }
   claim not @is_due(id)
 
   is_switched_off = @is_switched_off(id)
@@ -179,21 +172,13 @@ fn Network.take_reading_if_due(edit self, id: NodeId) {
   if sensor.next_reading_at != @now { return }
   if is_switched_off {
     sensor.miss()
-    @missed_in_outages += 1
+    @counters.missed_in_outages += 1
     return
   }
 
-  if not @nodes.store(sensor.measure()) { @congestion[id].no_room += 1 }
-  @note_peak(id)
-}
-
-fn Network.note_peak(edit self, id: NodeId) {
-  :radio(radio) = @nodes.devices[id] else return
-  @congestion[id].peak = max(@congestion[id].peak, u32(radio.queue.size))
-}
-
-fn Network.is_full(self, id: NodeId) -> Bool {
-  @nodes.devices[id] is :radio(radio) and radio.is_full()
+  had_room = @nodes.store(sensor.measure())
+  @counters.count_taken(id, had_room)
+  @counters.note_peak(id, @nodes)
 }
 
 fn Network.is_switched_off(self, id: NodeId) -> Bool { @air.is_switched_off(id, @now) }
@@ -225,7 +210,7 @@ fn Network.send_transfers(edit self) {
     match @nodes.take_turn(id, @now) {
       :send_reading(transfer) => parcels.push(:reading(transfer))
       :send_blank(blank) => parcels.push(:blank(blank))
-      :make_blanks(count) => @blanks_made += count
+      :make_blanks(count) => @counters.blanks_made += count
       :wait => {}
     }
   }
@@ -245,25 +230,19 @@ fn Network.carry(edit self, transfer: Transfer) {
 
   claim @nodes.offered == old @nodes.offered
 
-  @transfers_sent += 1
+  @counters.transfers_sent += 1
   if not @reaches(transfer.from, transfer.to, is_ack: false) { return }
-  if @is_full(transfer.to) { @congestion[transfer.to].refusals += 1 }
+  @counters.count_refusal_if_full(transfer.to, @nodes)
   ack = @nodes.deliver_transfer(transfer, @now) else return
-  @note_peak(transfer.to)
+  @counters.note_peak(transfer.to, @nodes)
   if @reaches(ack.advert.from, ack.to, is_ack: true) {
     @nodes.deliver_ack(ack, @now)
   } else {
-    @acks_lost += 1
+    @counters.acks_lost += 1
   }
 }
 
 fn Network.carry_blank(edit self, blank: Blank) {
-  @blanks_sent += 1
+  @counters.blanks_sent += 1
   if @reaches(blank.from, blank.to, is_ack: false) { @nodes.deliver_blank(blank) }
-}
-
-fn Network.count_full_radios(edit self) {
-  for id in @present {
-    if @is_full(id) { @congestion[id].seconds_full += 1 }
-  }
 }

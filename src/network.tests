@@ -1,4 +1,5 @@
 import random
+import ./counters { Congestion }
 import ./frames { Reading, ReadingId }
 import ./geometry { is_in_sight }
 import ./radio { Radio }
@@ -23,8 +24,8 @@ fn Network.arrivals(self, name: Str, gateway: Str, from: Int, to: Int) -> Int {
 test "a container beside a gateway has each reading delivered at once" {
   network = played("run 10m\ngateway G 0,0 tier 1\nreefers 1,0 A")
   expect network.nodes.ledger.deliveries.map(each => each.delay()) == List.filled(10, 0)
-  expect network.congestion[1] == Congestion { peak: 1 }
-  expect (network.transfers_sent, network.acks_lost) == (10, 0)
+  expect network.counters.congestion[1] == Congestion { peak: 1 }
+  expect (network.counters.transfers_sent, network.counters.acks_lost) == (10, 0)
 }
 
 test "readings are passed along a row, and a slope of them stays behind" {
@@ -37,7 +38,7 @@ test "readings are passed along a row, and a slope of them stays behind" {
 test "a radio that nobody hears fills up, and keeps its oldest readings" {
   network = played("run 10s\ninterval 1s\ncapacity 3\nreefers 1,0 A")
   expect network.nodes.queued().map(id => id.taken_at) == [0, 1, 2]
-  expect network.congestion == [Congestion { peak: 3, seconds_full: 8, no_room: 7 }]
+  expect network.counters.congestion == [Congestion { peak: 3, seconds_full: 8, no_room: 7 }]
 }
 
 test "readings stop at a new wall, and flow again once a relay can see around it" (seed: Int) {
@@ -94,7 +95,7 @@ test "radios that crowd a relay are refused" {
     reefers 5,1 B
     reefers 5,2 C
     """)
-  expect network.congestion[1].refusals > 0 and network.congestion[1].peak == 4
+  expect network.counters.congestion[1].refusals > 0 and network.counters.congestion[1].peak == 4
 }
 
 test "the kept nodes and links are the yard's, after any moves and departures" (seed: Int) {
@@ -219,14 +220,14 @@ test "a transfer to a remembered gateway stops at a wall from the second that it
   yard = "run 20s\ninterval 1s\ngateway G 0,0 tier 1\nreefers 2,0 A\n"
   unwalled = played(yard).nodes.ledger.deliveries
   network = played("{yard}at 10s boxes 1,0 Wall")
-  expect network.transfers_sent == 20 and unwalled.any(each => each.at == 10)
+  expect network.counters.transfers_sent == 20 and unwalled.any(each => each.at == 10)
   expect network.nodes.ledger.deliveries == unwalled.filter(each => each.at < 10)
 }
 
 test "a container that's moved behind a wall stops sending to the gateway" {
   yard = "run 20s\ninterval 1s\ngateway G 0,0 tier 1\nreefers 1,0 A\n"
   network = played("{yard}at 10s move A to 2,0\nat 10s boxes 1,0 Wall")
-  expect (network.transfers_sent, network.nodes.ledger.deliveries.size) == (10, 10)
+  expect (network.counters.transfers_sent, network.nodes.ledger.deliveries.size) == (10, 10)
 }
 
 const beside_gateway = "run 20m\ngateway G 0,0 tier 1\nreefers 1,0 A\n"
@@ -253,7 +254,8 @@ test "a fault lasts for exactly its time" {
 test "lost acknowledgments make copies, and each reading is still listed once" {
   network = played("{beside_gateway}lose-acks 70% for 15m")
   expect network.nodes.ledger.deliveries.map(each => each.reading.id) == network.nodes.stored
-  expect network.acks_lost > 10 and network.nodes.ledger.copies_dropped == network.acks_lost
+  expect network.counters.acks_lost > 10
+    and network.nodes.ledger.copies_dropped == network.counters.acks_lost
 }
 
 test "a radio that's switched off sends nothing, even to a gateway that it still remembers" {
@@ -273,7 +275,7 @@ test "an outage of no time changes nothing" {
 
 test "noise of 0% loses nothing" {
   network = played("interval 1s\n{beside_gateway}noise 0% for 20m")
-  expect (network.transfers_sent, network.nodes.ledger.deliveries.size) == (1200, 1200)
+  expect (network.counters.transfers_sent, network.nodes.ledger.deliveries.size) == (1200, 1200)
 }
 
 test "temperatures range from -19 to -17 degrees" {
@@ -285,7 +287,7 @@ test "temperatures range from -19 to -17 degrees" {
 test "a gateway that's raised later drains a queue at once, and the peak is remembered" {
   network = played("run 10m\nreefers 1,0 A\nat 5m gateway G 0,0 tier 1")
   expect network.nodes.ledger.deliveries[..5].map(each => each.at) == [300, 301, 302, 303, 304]
-  expect network.nodes.queued().is_empty() and network.congestion[0].peak == 5
+  expect network.nodes.queued().is_empty() and network.counters.congestion[0].peak == 5
 }
 
 test "a departing radio's refusal isn't counted as congestion" {
@@ -298,7 +300,7 @@ test "a departing radio's refusal isn't counted as congestion" {
     at 6s outage A for 1s
     at 6s depart B in 9s
     """)
-  expect network.transfers_sent == 4 and network.congestion[1].refusals == 0
+  expect network.counters.transfers_sent == 4 and network.counters.congestion[1].refusals == 0
 }
 
 test "either of two senders can win the last free place" {
@@ -358,7 +360,7 @@ test "a link that loses nothing is never marked down, whenever its radios are of
 
 test "a container that's empty when it gets notice takes on nothing either" {
   network = played("run 20m\nreefers 0,0 A\nat 10m reefers 1,0 B\nat 10m depart B in 30s")
-  expect network.transfers_sent == 0 and network.nodes.departures[0].aboard.is_empty()
+  expect network.counters.transfers_sent == 0 and network.nodes.departures[0].aboard.is_empty()
 }
 
 test "radios that pass readings to and fro for hours still have room for them all" {
@@ -374,7 +376,7 @@ test "radios that pass readings to and fro for hours still have room for them al
       """,
     seed: each(1..=3),
   )
-  expect network.congestion.sum(radio => radio.no_room) == 0
+  expect network.counters.congestion.sum(radio => radio.no_room) == 0
   expect Set.of(network.nodes.queued()).size == 48
 }
 
@@ -397,7 +399,7 @@ test "blanks get readings over even the greatest penalty" {
 
 test "without patience, no blank is ever made or sent" (seed: Int) {
   network = played(random_scenario(seed, has_patience: false), seed)
-  expect network.blanks_made == 0 and network.blanks_sent == 0
+  expect network.counters.blanks_made == 0 and network.counters.blanks_sent == 0
 }
 
 test "a blank is lost to noise, an outage or steel, but not with the acknowledgments" {
@@ -408,7 +410,7 @@ test "a blank is lost to noise, an outage or steel, but not with the acknowledgm
   for to in [0, 2, 3] { network.carry_blank(Blank { from: 1, to }) }
 
   // G discards its blank, and C's would have to pass through B.
-  expect network.blanks() == [0, 0, arrived, 0] and network.blanks_sent == 3
+  expect network.blanks() == [0, 0, arrived, 0] and network.counters.blanks_sent == 3
 }
 
 test "a blank can land before or after a reading, which shows in the acknowledgment" {
@@ -431,7 +433,8 @@ test "a blank can land before or after a reading, which shows in the acknowledgm
 test "radios that are cut off keep making blanks and passing readings to and fro" {
   yard = "interval 10m\npatience 5s\nreefers 0,0 A B"
   (earlier, later) = (played("run 20m\n{yard}"), played("run 21m\n{yard}"))
-  expect later.blanks_made > earlier.blanks_made and later.transfers_sent > earlier.transfers_sent
+  expect later.counters.blanks_made > earlier.counters.blanks_made
+    and later.counters.transfers_sent > earlier.counters.transfers_sent
   expect Set.of(later.nodes.queued()) == Set.of(later.nodes.stored)
 }
 
@@ -473,7 +476,7 @@ test "a departing container that restarts still hands off its readings, and take
     """)
   [departure] = network.nodes.departures else panic("one container left")
   expect departure.held_at_notice == 10 and departure.aboard.is_empty()
-  expect network.transfers_sent == 10
+  expect network.counters.transfers_sent == 10
 }
 
 test "restarts change no reading's time or temperature, and mark no link down" (seed: Int) {

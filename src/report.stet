@@ -1,8 +1,8 @@
 // Puts an outcome into words.
 import unicode { Align, format_table }
+import ./counters { Congestion }
 import ./coverage
 import ./frames { NodeId }
-import ./network { Congestion }
 import ./outcome { Outcome, percentile }
 
 const congested_rows = 5
@@ -44,14 +44,14 @@ pub fn containers(outcome: Outcome) -> Text uses nothing {
 }
 
 fn fates(outcome: Outcome) -> Text {
-  no_room = outcome.network.congestion.sum(radio => radio.no_room)
-  missed = outcome.network.missed_in_outages
+  counters = outcome.network.counters
+  missed = counters.missed_in_outages
   var rows: List<List<Text>> = [
-    ["taken", "{outcome.network.nodes.stored.size + no_room}"],
+    ["taken", "{counters.taken.sum()}"],
     ["delivered", "{outcome.network.nodes.ledger.deliveries.size}"],
     ["still queued", "{outcome.still_queued.size}"],
     ["left undelivered", "{outcome.left_with.sum(ids => ids.size)}"],
-    ["no room in own radio", "{no_room}"],
+    ["no room in own radio", "{counters.congestion.sum(radio => radio.no_room)}"],
   ]
   if missed > 0 { rows.push(["missed in outages", "{missed}"]) }
 
@@ -75,15 +75,16 @@ fn delays(outcome: Outcome) -> Text {
 
 fn traffic(outcome: Outcome) -> Text {
   network = outcome.network
+  counters = network.counters
   var rows: List<List<Text>> = [
-    ["transfers sent", "{network.transfers_sent}"],
-    ["refused by full radios", "{network.congestion.sum(radio => radio.refusals)}"],
-    ["acknowledgments lost", "{network.acks_lost}"],
+    ["transfers sent", "{counters.transfers_sent}"],
+    ["refused by full radios", "{counters.congestion.sum(radio => radio.refusals)}"],
+    ["acknowledgments lost", "{counters.acks_lost}"],
     ["copies dropped at gateways", "{network.nodes.ledger.copies_dropped}"],
   ]
   if network.scenario.tuning.patience is not none {
-    rows.push(["blanks made", "{network.blanks_made}"])
-    rows.push(["blanks sent", "{network.blanks_sent}"])
+    rows.push(["blanks made", "{counters.blanks_made}"])
+    rows.push(["blanks sent", "{counters.blanks_sent}"])
   }
 
   section("Traffic", [:left, :right], rows)
@@ -123,7 +124,7 @@ fn rank_by_congestion(radios: [Congestion]) -> List<NodeId> {
 }
 
 fn congestion(outcome: Outcome) -> Text {
-  radios = outcome.network.congestion
+  radios = outcome.network.counters.congestion
   worst = rank_by_congestion(radios)
   var rows: List<List<Text>> = [["radio", "peak queue", "full for", "refused", "no room for own"]]
   for id in worst.first_items(congested_rows) {
