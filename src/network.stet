@@ -3,7 +3,7 @@
 import ./air { Air }
 import ./counters { Counters }
 import ./frames { Blank, NodeId, Seconds, Transfer }
-import ./nodes { Nodes }
+import ./nodes { Nodes, is_after_move, is_after_restart }
 import ./scenario { Action, Scenario }
 import ./sensor { Sensor }
 import ./yard { Link, Spot, Yard }
@@ -70,30 +70,10 @@ fn Network.find_links(self, id: NodeId) -> List<Link> {
 }
 
 fn Network.apply(edit self, action: Action, edit changed: Set<Spot>) {
-  // A container that's moved knows no neighbor, and no other node is told.
-  claim if action is :move(moved, _) {
-    every id, device in @nodes.devices {
-      if id == moved {
-        if device is :radio(radio) { radio.neighbors.known.is_empty() }
-      } else {
-        identical(device, (old @nodes.devices)[id])
-      }
-    }
-  }
-
-  // A restarted radio starts afresh but for its readings and its notice, and no other node changes.
+  // A move or a restart reaches its radio, and nothing else here touches the nodes.
+  claim if action is :move(moved, _) { is_after_move(old @nodes.devices, @nodes.devices, moved) }
   claim if action is :restart(restarted) {
-    every id, device in @nodes.devices {
-      if id == restarted {
-        device is :radio(after)
-          and (old @nodes.devices)[id] is :radio(before)
-          and after.is_fresh()
-          and after.queue == before.queue
-          and after.is_departing == before.is_departing
-      } else {
-        identical(device, (old @nodes.devices)[id])
-      }
-    }
+    is_after_restart(old @nodes.devices, @nodes.devices, restarted)
   }
 
   // A restart disturbs no sensor, and ends no outage.

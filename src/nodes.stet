@@ -279,11 +279,42 @@ pub fn Nodes.note_switched_off(edit self, id: NodeId) {
   if edit @devices[id] is :radio(radio) { radio.note_switched_off() }
 }
 
+// Says that the container that was moved knows no neighbor, and that no other node was told.
+pub spec fn is_after_move(before: [Device], after: [Device], moved: NodeId) -> Bool {
+  every id, device in after {
+    if id == moved {
+      if device is :radio(radio) { radio.neighbors.known.is_empty() }
+    } else {
+      identical(device, before[id])
+    }
+  }
+}
+
 pub fn Nodes.note_moved(edit self, id: NodeId) {
+  claim is_after_move(old @devices, @devices, id)
+
   if edit @devices[id] is :radio(radio) { radio.note_moved() }
 }
 
+// Says that the restarted radio is fresh but for its readings and its notice, and that no other
+// node has changed.
+pub spec fn is_after_restart(before: [Device], after: [Device], restarted: NodeId) -> Bool {
+  every id, device in after {
+    if id == restarted {
+      device is :radio(radio)
+        and before[id] is :radio(earlier)
+        and radio.is_fresh()
+        and radio.queue == earlier.queue
+        and radio.is_departing == earlier.is_departing
+    } else {
+      identical(device, before[id])
+    }
+  }
+}
+
 pub fn Nodes.restart(edit self, id: NodeId) {
+  claim is_after_restart(old @devices, @devices, id)
+
   :radio(radio) = edit @devices[id] else panic("only a radio in the yard is restarted")
   radio.restart()
 }
