@@ -26,7 +26,7 @@ pub type Network {
   sensors: List<Sensor?>,  // A reefer measures from its arrival until it gets notice.
 }
 
-pub fn Network.new(take scenario: Scenario, seed: Int) -> Network {
+fn Network.new(take scenario: Scenario, seed: Int) -> Network {
   count = scenario.members.size
   Network {
     scenario,
@@ -38,19 +38,28 @@ pub fn Network.new(take scenario: Scenario, seed: Int) -> Network {
   }
 }
 
-pub fn Network.run_until(edit self, time: Seconds) {
-  while @now < time {
-    @apply_events()
-    @take_readings()
-    @send_beacons()
-    @send_transfers()
-    @counters.count_full_radios(@present, @nodes)
-    @now += 1
+// Plays a whole scenario, and shows the network to `watch` as each second ends.
+pub fn run(take scenario: Scenario, seed: Int, watch: fn(Network)) -> Network {
+  var network = Network.new(scenario, seed)
+  loop {
+    // The run's end has its events too, since a container's notice can run out just then.
+    network.apply_events()
+    if network.now == network.scenario.length { return network }
+    network.play_second()
+    watch(network)
   }
 }
 
-// Plays the events that are due by now. Each second begins with this, and the run ends with it.
-pub fn Network.apply_events(edit self) {
+fn Network.play_second(edit self) {
+  @take_readings()
+  @send_beacons()
+  @send_transfers()
+  @counters.count_full_radios(@present, @nodes)
+  @now += 1
+}
+
+// Plays the events that are due by now.
+fn Network.apply_events(edit self) {
   var changed = Set<Spot>()
   while @scenario.events.get(@events_done) is some(event) and event.at <= @now {
     @apply(event.action, edit changed)

@@ -2,14 +2,13 @@ import random
 import ./counters { Congestion }
 import ./frames { Reading, ReadingId }
 import ./geometry { is_in_sight }
+import ./nodes { Device }
 import ./radio { Radio }
 import ./random_yards { random_scenario }
 import ./scenario { parse }
 
 fn played(text: Str, seed: Int = 1) -> Network {
-  var network = Network.new(parse(text), seed)
-  network.run_until(network.scenario.length)
-  network
+  run(parse(text), seed, _ => {})
 }
 
 // Counts the readings from `name` that reached `gateway` in a span of minutes.
@@ -99,7 +98,7 @@ test "radios that crowd a relay are refused" {
 }
 
 test "the kept nodes and links are the yard's, after any moves and departures" (seed: Int) {
-  var rng = random.new(seed), text = "gateway G 5,2 tier 2\n"
+  var rng = random.new(seed), text = "run 13s\ngateway G 5,2 tier 2\n"
   for id in 0..12 {
     kind = if id % 3 == 0 { "boxes" } else { "reefers" }
     text += "{kind} {rng.below(12)},{rng.below(2)} C{id}\n"
@@ -110,13 +109,11 @@ test "the kept nodes and links are the yard's, after any moves and departures" (
     if rng.chance(0.3) { text += "at {time}s depart C{time} in 1s\n" }
   }
 
-  var network = Network.new(parse(text), seed)
-  for time in 1..14 {
-    network.run_until(time)
+  _ = run(parse(text), seed, network => {
     expect network.present
       == List.filled_by(13, id => NodeId(id)).filter(id => network.nodes.is_present(id))
     expect network.air.links == List.filled_by(13, id => network.find_links(id))
-  }
+  })
 }
 
 data Placed { id: NodeId, x: Int, y: Int }
@@ -135,7 +132,7 @@ fn cells_of(placed: [Placed]) -> Map<NodeId, [Int; 3]> {
 // Writes a yard in which containers move or leave every second, and says where they are in each.
 // Node 0 is a gateway in the cell [0, 0, 2], and every fourth container is a plain box.
 fn shifting_yard(seed: Int) -> (Text, List<List<Placed>>) {
-  var rng = random.new(seed), text = "interval 1s\ngateway G 0,0 tier 2\n"
+  var rng = random.new(seed), text = "run 10s\ninterval 1s\ngateway G 0,0 tier 2\n"
   var placed = List<Placed>()
   for id in 1..=12 {
     (x, y) = (rng.below(5), rng.between(1, 5))
@@ -162,10 +159,9 @@ fn shifting_yard(seed: Int) -> (Text, List<List<Placed>>) {
 
 test "as the stacks shift, nodes are linked and heard only where no steel is between" (seed: Int) {
   (text, history) = shifting_yard(seed)
-  var network = Network.new(parse(text), seed)
-  for now, placed in history {
-    network.run_until(now + 1)
-    var cells = cells_of(placed)
+  _ = run(parse(text), seed, network => {
+    second = network.now - 1
+    var cells = cells_of(history[second])
     boxes = cells.values()
     cells.retain((id, _) => id % 4 != 0)
     cells[0] = [0, 0, 2]
@@ -174,16 +170,17 @@ test "as the stacks shift, nodes are linked and heard only where no steel is bet
       expect network.air.links[id].map(link => link.to).sorted() == in_sight
       :radio(radio) = network.nodes.devices[id] else continue
       expect radio.neighbors.known.all(
-        each => each.heard_at < now or in_sight.has(each.advert.from)
+        each => each.heard_at < second or in_sight.has(each.advert.from)
       )
     }
-  }
+  })
 }
 
 // Writes a small yard in which a container moves every second, and says which. Some are switched
 // off or departing at the time, and some are set down on the same stack.
 fn restless_yard(seed: Int) -> (Text, List<NodeId>) {
-  var rng = random.new(seed), text = "interval 1s\ngateway G 0,0 tier 2\n", moved = List<NodeId>()
+  var rng = random.new(seed), text = "run 30s\ninterval 1s\ngateway G 0,0 tier 2\n"
+  var moved = List<NodeId>()
   for id in 1..=6 { text += "reefers {rng.between(1, 3)},{rng.below(2)} C{id}\n" }
   for time in 0..30 {
     id = NodeId(rng.between(1, 6))
@@ -198,22 +195,23 @@ fn restless_yard(seed: Int) -> (Text, List<NodeId>) {
 
 test "a moved radio starts afresh with its neighbors, and no other forgets any" (seed: Int) {
   (text, moved) = restless_yard(seed)
-  var network = Network.new(parse(text), seed)
-  for now, moved_id in moved {
-    before = copy network.nodes.devices
-    network.run_until(now + 1)
+  var before = List<Device>()
+  _ = run(parse(text), seed, network => {
+    second = network.now - 1
     for id, device in network.nodes.devices {
       :radio(radio) = device else continue
       known = radio.neighbors.known
-      if id == moved_id {
+      if id == moved[second] {
         // A first beacon gives 70, and an acknowledgment in the same second makes that 74.
-        expect known.all(each => each.heard_at == now and each.quality is 70 | 74)
-      } else if before[id] is :radio(earlier) {
+        expect known.all(each => each.heard_at == second and each.quality is 70 | 74)
+      } else if before.get(id) is some(:radio(earlier)) {
         ids = known.map(each => each.advert.from)
         expect earlier.neighbors.known.all(each => ids.has(each.advert.from))
       }
     }
-  }
+
+    before = network.nodes.devices
+  })
 }
 
 test "a transfer to a remembered gateway stops at a wall from the second that it goes up" {
@@ -343,19 +341,28 @@ test "after a short outage, as after a long one, a handoff goes to the gateway b
 
 test "a link that loses nothing is never marked down, whenever its radios are off" (seed: Int) {
   // With this penalty only A sends, and only to G, so every transfer is acknowledged.
-  var rng = random.new(seed), text = "interval 3s\npenalty 99\n{beside_gateway}reefers 2,0 B\n"
+  var rng = random.new(seed)
+  var text = "interval 3s\npenalty 99\n{beside_gateway}run 250s\nreefers 2,0 B\n"
   for time in 0..200 by 25 {
     text += "at {time}s outage {if rng.chance(0.5) { "A" } else { "B" }} for {rng.below(50)}s\n"
   }
 
-  var network = Network.new(parse(text), seed)
-  for time in 1..250 {
-    network.run_until(time)
+  _ = run(parse(text), seed, network => {
     for device in network.nodes.devices {
       :radio(radio) = device else continue
       expect radio.neighbors.known.all(each => each.quality >= 70)
     }
-  }
+  })
+}
+
+test "each second is watched once, before the events that end it" {
+  var seen = List<(Int, Int)>()
+  network = run(parse("run 3s\nreefers 0,0 A B\ndepart A in 1s\ndepart B in 3s"), 1, so_far => {
+    seen.push((so_far.now, so_far.nodes.departures.size))
+  })
+
+  expect seen == [(1, 0), (2, 1), (3, 1)]
+  expect network.nodes.departures.map(each => each.at) == [1, 3]
 }
 
 test "a container that's empty when it gets notice takes on nothing either" {
@@ -422,7 +429,7 @@ test "a blank can land before or after a reading, which shows in the acknowledgm
     expect network.nodes.store(reading)
     network.nodes.deliver_blank(Blank { from: 1, to: 2 })
 
-    network.run_until(1)  // A sends its reading to B, and C its blank.
+    network.play_second()  // A sends its reading to B, and C its blank.
     :radio(sender) = network.nodes.devices[0] else panic("A has a radio")
     Int(sender.neighbors.known[0].advert.blanks)
   })
@@ -445,12 +452,11 @@ fn Network.radio(self, id: NodeId) -> Radio {
 
 // Returns the seconds in which B hears A, which has no news, over a link that loses nothing.
 fn beacon_times(events: Str) -> List<Int> {
-  var network = Network.new(parse("interval 999h\nreefers 0,0 A B\n{events}"), 1)
   var times = List<Int>()
-  for now in 0..20 {
-    network.run_until(now + 1)
-    if network.radio(1).neighbors.known.any(each => each.heard_at == now) { times.push(now) }
-  }
+  _ = run(parse("run 20s\ninterval 999h\nreefers 0,0 A B\n{events}"), 1, network => {
+    second = network.now - 1
+    if network.radio(1).neighbors.known.any(each => each.heard_at == second) { times.push(second) }
+  })
 
   times
 }
@@ -487,13 +493,12 @@ test "restarts change no reading's time or temperature, and mark no link down" (
     if rng.chance(0.2) { text += "at {time}s restart A\n" }
   }
 
-  var network = Network.new(parse(text), seed), quality = 70
-  for time in 1..=120 {
-    network.run_until(time)
-    estimate = network.radio(2).neighbors.known[0].quality
+  var quality = 70
+  network = run(parse(text), seed, so_far => {
+    estimate = so_far.radio(2).neighbors.known[0].quality
     expect estimate >= quality
     quality = estimate
-  }
+  })
 
   expect network.nodes.ledger.deliveries == played(yard, seed).nodes.ledger.deliveries
 }

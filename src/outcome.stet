@@ -1,13 +1,14 @@
 // Runs a scenario to its end, and works out what became of every reading.
 import ./frames { ReadingId, Seconds }
-import ./network { Network }
+import ./network { Network, run }
 import ./nodes { Departure, Nodes, has_left }
 import ./scenario { Scenario }
 
 // The timeline has at most this many rows.
 const period_count = 12
 
-// `queued` counts what the radios held at the end of the period, with any copies.
+// `queued` counts what the radios held at the end of the period, with any copies. That includes a
+// container that leaves just then.
 pub data Period { start: Seconds, delays: List<Int>, queued: Size }
 
 pub data Outcome {
@@ -51,17 +52,16 @@ pub fn play(take scenario: Scenario, seed: Int) -> Outcome uses nothing {
   claim result.has_true_fates()
 
   length = Int(scenario.length)
-  var network = Network.new(scenario, seed), periods = List<Period>()
-  while network.now < length {
-    start = network.now
-    listed = network.nodes.ledger.deliveries.size
-    network.run_until(min(start + length.ceil_div(period_count), length))
-    delays = network.nodes.ledger.deliveries[listed..].map(delivery => delivery.delay())
-    periods.push(Period { start, delays, queued: network.nodes.queued().size })
-  }
-
-  // A container whose notice runs out just now leaves after the last period, which still counts it.
-  network.apply_events()
+  period_length = length.ceil_div(period_count)
+  var periods = List<Period>(), start: Seconds = 0, listed = 0
+  network = run(scenario, seed, so_far => {
+    if so_far.now < min(start + period_length, length) { return }
+    deliveries = so_far.nodes.ledger.deliveries
+    delays = deliveries[listed..].map(delivery => delivery.delay())
+    periods.push(Period { start, delays, queued: so_far.nodes.queued().size })
+    start = so_far.now
+    listed = deliveries.size
+  })
 
   var outcome = Outcome { network, periods, still_queued: [], left_with: [] }
   outcome.trace_undelivered()
