@@ -67,6 +67,7 @@ fn Network.apply_events(edit self) {
   }
 
   @air.drop_ended_interference(@now)
+  if changed.is_empty() { return }
 
   var affected = Set<NodeId>()
   for spot in changed { affected.extend(@yard.within_range_of(spot)) }
