@@ -55,22 +55,18 @@ fn fates(outcome: Outcome) -> Text {
   ]
   if missed > 0 { rows.push(["missed in outages", "{missed}"]) }
 
-  section("Readings", [:left, :right], rows)
+  figures("Readings", rows)
 }
 
 fn delays(outcome: Outcome) -> Text {
   all = outcome.network.nodes.ledger.deliveries.map(delivery => delivery.delay())
   waits = outcome.still_queued.map(id => outcome.network.now - id.taken_at)
-  section(
-    "Delays",
-    [:left, :right],
-    [
-      ["median", time_or_dash(percentile(all, 50))],
-      ["95th percentile", time_or_dash(percentile(all, 95))],
-      ["longest", time_or_dash(all.max())],
-      ["oldest still queued", time_or_dash(waits.max())],
-    ],
-  )
+  figures("Delays", [
+    ["median", time_or_dash(percentile(all, 50))],
+    ["95th percentile", time_or_dash(percentile(all, 95))],
+    ["longest", time_or_dash(all.max())],
+    ["oldest still queued", time_or_dash(waits.max())],
+  ])
 }
 
 fn traffic(outcome: Outcome) -> Text {
@@ -87,17 +83,18 @@ fn traffic(outcome: Outcome) -> Text {
     rows.push(["blanks sent", "{counters.blanks_sent}"])
   }
 
-  section("Traffic", [:left, :right], rows)
+  figures("Traffic", rows)
 }
 
 fn timeline(outcome: Outcome) -> Text {
-  var rows: List<List<Text>> = [["from", "delivered", "median delay", "queued at end"]]
+  headings: List<Text> = ["from", "delivered", "median delay", "queued at end"]
+  var rows = List<List<Text>>()
   for period in outcome.periods {
     median = time_or_dash(percentile(period.delays, 50))
     rows.push([time(period.start), "{period.delays.size}", median, "{period.queued}"])
   }
 
-  section("Timeline", [:right, :right, :right, :right], rows)
+  listing("Timeline", headings, [:right, :right, :right, :right], rows)
 }
 
 spec fn is_more_congested(a: Congestion, b: Congestion) -> Bool {
@@ -126,18 +123,20 @@ fn rank_by_congestion(radios: [Congestion]) -> List<NodeId> {
 fn congestion(outcome: Outcome) -> Text {
   radios = outcome.network.counters.congestion
   worst = rank_by_congestion(radios)
-  var rows: List<List<Text>> = [["radio", "peak queue", "full for", "refused", "no room for own"]]
+  headings: List<Text> = ["radio", "peak queue", "full for", "refused", "no room for own"]
+  var rows = List<List<Text>>()
   for id in worst.first_items(congested_rows) {
     radio = radios[id]
     full_for = time(radio.seconds_full)
     rows.push([name(outcome, id), "{radio.peak}", full_for, "{radio.refusals}", "{radio.no_room}"])
   }
 
-  section("Most congested radios", [:left, :right, :right, :right, :right], rows)
+  listing("Most congested radios", headings, [:left, :right, :right, :right, :right], rows)
 }
 
 fn departures(outcome: Outcome) -> Text {
-  var rows: List<List<Text>> = [["container", "left at", "held", "handed off", "undelivered"]]
+  headings: List<Text> = ["container", "left at", "held", "handed off", "undelivered"]
+  var rows = List<List<Text>>()
   for at, departure in outcome.network.nodes.departures {
     rows.push([
       name(outcome, departure.container),
@@ -148,23 +147,37 @@ fn departures(outcome: Outcome) -> Text {
     ])
   }
 
-  section("Departures", [:left, :right, :right, :right, :right], rows)
+  listing("Departures", headings, [:left, :right, :right, :right, :right], rows)
 }
 
 fn left_undelivered(outcome: Outcome) -> Text {
-  var rows: List<List<Text>> = [["aboard", "reading of", "taken at"]]
+  headings: List<Text> = ["aboard", "reading of", "taken at"]
+  var rows = List<List<Text>>()
   for at, departure in outcome.network.nodes.departures {
     for id in outcome.left_with[at] {
       rows.push([name(outcome, departure.container), name(outcome, id.origin), time(id.taken_at)])
     }
   }
 
-  section("Readings that left undelivered", [:left, :left, :right], rows)
+  listing("Readings that left undelivered", headings, [:left, :left, :right], rows)
 }
 
-// A table that has only its row of headings is shown as "none".
+// Writes a section in which each row is a label and its figure.
+fn figures(title: Str, rows: [List<Text>]) -> Text { section(title, [:left, :right], rows) }
+
+// Writes a section that has rows under headings, or "none" if there are no rows.
+fn listing(
+  title: Str,
+  take headings: List<Text>,
+  alignments: [Align],
+  take rows: List<List<Text>>,
+) -> Text {
+  if rows.is_empty() { return "{title}\n  none\n" }
+  rows.insert(0, headings)
+  section(title, alignments, rows)
+}
+
 fn section(title: Str, alignments: [Align], rows: [List<Text>]) -> Text {
-  if rows.size == 1 { return "{title}\n  none\n" }
   "{title}\n" + format_table(rows, alignments).lines().map(line => "  {line}\n").join("")
 }
 

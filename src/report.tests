@@ -17,6 +17,12 @@ fn growing_delays() -> Outcome {
   play(parse(text), 1)
 }
 
+test "only a listing with no rows says none" {
+  expect figures("Title", [["one", "1"]]) == "Title\n  one  1\n"
+  expect listing("Title", ["name"], [:left], [["A"]]) == "Title\n  name\n  A\n"
+  expect listing("Title", ["name"], [:left], []) == "Title\n  none\n"
+}
+
 test "of a hundred delays, the report gives the 50th, the 95th and the last" {
   expect rows_of(delays(growing_delays()))
     == ["median 49s", "95th percentile 1m34s", "longest 1m39s", "oldest still queued 1m40s"]
