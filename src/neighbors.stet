@@ -26,7 +26,9 @@ pub data Neighbor {
   was_listening: Bool = true,  // The listener has been switched on ever since `last_beacon_number`.
 }
 
-// Each frame moves the estimate an eighth of the way, so it follows a crane's move within seconds.
+// Each frame moves the estimate an eighth of the way to 100, or to 1 if it's lost, so it follows a
+// crane's move within seconds. The step is rounded up, or the estimate would stall short of each
+// end.
 fn after_success(quality: Quality) -> Quality {
   claim result > quality or result == 100
 
@@ -36,12 +38,13 @@ fn after_success(quality: Quality) -> Quality {
 fn after_loss(quality: Quality) -> Quality {
   claim result < quality or result == 1
 
-  quality - (quality + 6) / 8
+  quality - (quality - 1).ceil_div(8)
 }
 
 // The backlog difference that an ordinary transfer has to exceed. It counts the retries that a
-// reading is expected to need. `hop_penalty` stops two radios from passing one reading back and
-// forth, which a gateway never does.
+// reading is expected to need. Between radios it adds `hop_penalty`, so that a small difference
+// doesn't send a reading straight back, which a gateway never does. Radios can still pass a reading
+// back and forth if that's 0, or if they make blanks.
 pub fn Neighbor.penalty(self, hop_penalty: u32) -> Int {
   // A reading is expected to take 100 / quality tries, of which all but the first are retries.
   claim result == 100 / @quality - 1 + if @advert.role is :gateway { 0 } else { hop_penalty }

@@ -20,6 +20,10 @@ data Sightline { step: Cell, crossed: List<Cell>, percent: Int }
 
 const sightlines: List<Sightline> = all_sightlines()
 
+// A signal fades with the square of the distance. No frame is lost across one cell, and each
+// further unit of that square loses 3% of them, which leaves 55% at the full range.
+fn percent_arriving(distance_squared: Int) -> Int { 100 - 3 * (distance_squared - 1) }
+
 fn all_sightlines() -> List<Sightline> {
   var lines = List<Sightline>()
   for x in -range..=range {
@@ -28,7 +32,11 @@ fn all_sightlines() -> List<Sightline> {
         squared = x * x + y * y + z * z
         if not (1 <= squared <= range * range) { continue }
         step = Cell { x, y, z }
-        lines.push(Sightline { step, crossed: cells_crossed(step), percent: 103 - 3 * squared })
+        lines.push(Sightline {
+          step,
+          crossed: cells_crossed(step),
+          percent: percent_arriving(squared),
+        })
       }
     }
   }
