@@ -1,12 +1,12 @@
-import ./frames { Reading, ReadingId }
 import ./outcome { play }
 import ./random_yards { random_scenario }
+import ./samples { reading }
 import ./scenario { parse }
 
 // The container is watched from 10s to 30s. Each pair is when a reading was taken and delivered.
 fn stalest_of(times: [(Seconds, Seconds)]) -> Int {
   deliveries = times.map(((taken_at, at)) => Delivery {
-    reading: Reading { id: ReadingId { origin: 1, taken_at }, tenths_celsius: -180 },
+    reading: reading(taken_at, origin: 1),
     gateway: 0,
     at,
   })

@@ -1,8 +1,7 @@
-import ./frames { Reading, ReadingId }
+import ./samples { reading }
 
 fn transfer(origin: NodeId, taken_at: Seconds) -> Transfer {
-  reading = Reading { id: ReadingId { origin, taken_at }, tenths_celsius: -180 }
-  Transfer { from: 3, to: 8, ticket: 5, reading }
+  Transfer { from: 3, to: 8, ticket: 5, reading: reading(taken_at, origin) }
 }
 
 test "a copy is acknowledged, but only the first arrival at any gateway is listed" {

@@ -128,9 +128,10 @@ test "missed beacons count again from the first one after an outage, not from an
   expect neighbors.known.map(each => each.quality) == [72]
 }
 
-test "a radio that was switched off doesn't blame the link for the beacons that it missed" {
+test "a link starts afresh after a long silence, whether or not the listener was switched off" {
   var neighbors = Neighbors.new()
   neighbors.hear(beacon(0), 0)
+  if each(false, true) { neighbors.note_switched_off() }
   neighbors.hear(beacon(600), 600)
   expect neighbors.known.map(each => each.quality) == [70]
 }

@@ -1,14 +1,19 @@
 import random
 import ./counters { Congestion }
-import ./frames { Reading, ReadingId }
 import ./geometry { is_in_sight }
 import ./nodes { Device }
 import ./radio { Radio }
 import ./random_yards { random_scenario }
+import ./samples { beside_gateway, reading, row }
 import ./scenario { parse }
 
 fn played(text: Str, seed: Int = 1) -> Network {
   run(parse(text), seed, _ => {})
+}
+
+fn Network.radio(self, id: NodeId) -> Radio {
+  :radio(radio) = @nodes.devices[id] else panic("it has a radio")
+  radio
 }
 
 // Counts the readings from `name` that reached `gateway` in a span of minutes.
@@ -21,17 +26,16 @@ fn Network.arrivals(self, name: Str, gateway: Str, from: Int, to: Int) -> Int {
 }
 
 test "a container beside a gateway has each reading delivered at once" {
-  network = played("run 10m\ngateway G 0,0 tier 1\nreefers 1,0 A")
+  network = played("run 10m\n{beside_gateway}")
   expect network.nodes.ledger.deliveries.map(each => each.delay()) == List.filled(10, 0)
   expect network.counters.congestion[1] == Congestion { peak: 1 }
   expect (network.counters.transfers_sent, network.counters.acks_lost) == (10, 0)
 }
 
 test "readings are passed along a row, and a slope of them stays behind" {
-  network = played("run 30m\ngateway G 0,0 tier 1\nreefers 1,0 A\nreefers 2,0 B\nreefers 3,0 C")
+  network = played("run 30m\n{row}")
   expect network.nodes.stored.size == 90 and network.nodes.ledger.deliveries.size == 87
-  expect network.nodes.devices.map(each => if each is :radio(it) { it.queue.size } else { 0 })
-    == [0, 0, 1, 2]
+  expect [1, 2, 3].map(id => network.radio(id).queue.size) == [0, 1, 2]
 }
 
 test "a radio that nobody hears fills up, and keeps its oldest readings" {
@@ -223,61 +227,56 @@ test "a transfer to a remembered gateway stops at a wall from the second that it
 }
 
 test "a container that's moved behind a wall stops sending to the gateway" {
-  yard = "run 20s\ninterval 1s\ngateway G 0,0 tier 1\nreefers 1,0 A\n"
+  yard = "run 20s\ninterval 1s\n{beside_gateway}"
   network = played("{yard}at 10s move A to 2,0\nat 10s boxes 1,0 Wall")
   expect (network.counters.transfers_sent, network.nodes.ledger.deliveries.size) == (10, 10)
 }
 
-const beside_gateway = "run 20m\ngateway G 0,0 tier 1\nreefers 1,0 A\n"
-
 test "readings wait out a gateway's outage or total noise, and then all arrive" (seed: Int) {
   fault = each("outage G", "noise 100%")
-  network = played("{beside_gateway}at 5m {fault} for 10m\nat 6m {fault} for 1m", seed)
+  network = played("run 20m\n{beside_gateway}at 5m {fault} for 10m\nat 6m {fault} for 1m", seed)
   expect network.arrivals("A", "G", 5, 15) == 0 and network.arrivals("A", "G", 15, 16) == 11
   expect network.nodes.ledger.deliveries.size == 20
 }
 
 test "a radio that's switched off measures and sends nothing, but keeps its queue" (seed: Int) {
-  network = played("{beside_gateway}outage G for 6m\nat 5m outage A for 10m", seed)
+  network = played("run 20m\n{beside_gateway}outage G for 6m\nat 5m outage A for 10m", seed)
   expect network.arrivals("A", "G", 0, 15) == 0 and network.arrivals("A", "G", 15, 16) == 6
   expect network.nodes.stored.size == 10
 }
 
 test "a fault lasts for exactly its time" {
   fault = each("outage G", "noise 100%")
-  network = played("interval 1s\n{beside_gateway}at 5s {fault} for 2s")
+  network = played("run 20m\ninterval 1s\n{beside_gateway}at 5s {fault} for 2s")
   expect network.nodes.ledger.deliveries[4..6].map(each => each.at) == [4, 7]
 }
 
 test "lost acknowledgments make copies, and each reading is still listed once" {
-  network = played("{beside_gateway}lose-acks 70% for 15m")
+  network = played("run 20m\n{beside_gateway}lose-acks 70% for 15m")
   expect network.nodes.ledger.deliveries.map(each => each.reading.id) == network.nodes.stored
   expect network.counters.acks_lost > 10
     and network.nodes.ledger.copies_dropped == network.counters.acks_lost
 }
 
 test "a radio that's switched off sends nothing, even to a gateway that it still remembers" {
-  network = played("interval 1s\n{beside_gateway}at 5s outage G for 2s\nat 7s outage A for 5s")
+  network =
+    played("run 20m\ninterval 1s\n{beside_gateway}at 5s outage G for 2s\nat 7s outage A for 5s")
   expect network.nodes.ledger.deliveries[4..6].map(each => each.at) == [4, 12]
 }
 
 test "an outage of no time changes nothing" {
-  yard = "run 20s\ngateway G 0,0 tier 1\nreefers 1,0 A\nat 5s noise 100% for 9s\n"
+  yard = "run 20s\n{beside_gateway}at 5s noise 100% for 9s\n"
   (plain, with_outage) = (played(yard), played("{yard}at 9s outage A for 0s"))
-  (:radio(expected), :radio(actual)) = (plain.nodes.devices[1], with_outage.nodes.devices[1]) else {
-    panic("A has a radio")
-  }
-
-  expect actual.neighbors.known == expected.neighbors.known
+  expect with_outage.radio(1).neighbors.known == plain.radio(1).neighbors.known
 }
 
 test "noise of 0% loses nothing" {
-  network = played("interval 1s\n{beside_gateway}noise 0% for 20m")
+  network = played("run 20m\ninterval 1s\n{beside_gateway}noise 0% for 20m")
   expect (network.counters.transfers_sent, network.nodes.ledger.deliveries.size) == (1200, 1200)
 }
 
 test "temperatures range from -19 to -17 degrees" {
-  network = played("interval 1s\n{beside_gateway}")
+  network = played("run 20m\ninterval 1s\n{beside_gateway}")
   tenths = network.nodes.ledger.deliveries.map(each => each.reading.tenths_celsius)
   expect tenths.min() == -190 and tenths.max() == -170
 }
@@ -328,6 +327,7 @@ test "after a short outage, as after a long one, a handoff goes to the gateway b
   // Of A's ten readings, G gets one in the second before A's outage, and one falls in the outage.
   off_for = each(41, 39)
   network = played("""
+    run 20m
     {beside_gateway}
     outage G for {599 - off_for}s
     at {600 - off_for}s outage A for {off_for}s
@@ -342,7 +342,7 @@ test "after a short outage, as after a long one, a handoff goes to the gateway b
 test "a link that loses nothing is never marked down, whenever its radios are off" (seed: Int) {
   // With this penalty only A sends, and only to G, so every transfer is acknowledged.
   var rng = random.new(seed)
-  var text = "interval 3s\npenalty 99\n{beside_gateway}run 250s\nreefers 2,0 B\n"
+  var text = "run 250s\ninterval 3s\npenalty 99\n{beside_gateway}reefers 2,0 B\n"
   for time in 0..200 by 25 {
     text += "at {time}s outage {if rng.chance(0.5) { "A" } else { "B" }} for {rng.below(50)}s\n"
   }
@@ -391,8 +391,6 @@ fn Network.blanks(self) -> List<i128> {
   @nodes.devices.map(device => if device is :radio(radio) { i128(radio.blanks) } else { 0 })
 }
 
-const row = "gateway G 0,0 tier 1\nreefers 1,0 A\nreefers 2,0 B\nreefers 3,0 C\n"
-
 test "with patience the slope along a row is of blanks, and the same readings are taken" {
   network = played("run 30m\npatience 2s\n{row}")
   expect network.nodes.ledger.deliveries.size == 90 and network.blanks() == [0, 0, 1, 2]
@@ -425,13 +423,11 @@ test "a blank can land before or after a reading, which shows in the acknowledgm
     var network =
       Network.new(parse("interval 999h\npenalty 0\npatience 9s\nreefers 0,0 A B C"), seed)
     network.apply_events()
-    reading = Reading { id: ReadingId { origin: 0, taken_at: 0 }, tenths_celsius: -180 }
-    expect network.nodes.store(reading)
+    expect network.nodes.store(reading(0))
     network.nodes.deliver_blank(Blank { from: 1, to: 2 })
 
     network.play_second()  // A sends its reading to B, and C its blank.
-    :radio(sender) = network.nodes.devices[0] else panic("A has a radio")
-    Int(sender.neighbors.known[0].advert.blanks)
+    Int(network.radio(0).neighbors.known[0].advert.blanks)
   })
 
   expect Set.of(advertised).keys().sorted() == [0, 1]
@@ -443,11 +439,6 @@ test "radios that are cut off keep making blanks and passing readings to and fro
   expect later.counters.blanks_made > earlier.counters.blanks_made
     and later.counters.transfers_sent > earlier.counters.transfers_sent
   expect Set.of(later.nodes.queued()) == Set.of(later.nodes.stored)
-}
-
-fn Network.radio(self, id: NodeId) -> Radio {
-  :radio(radio) = @nodes.devices[id] else panic("it has a radio")
-  radio
 }
 
 // Returns the seconds in which B hears A, which has no news, over a link that loses nothing.
@@ -487,7 +478,7 @@ test "a departing container that restarts still hands off its readings, and take
 
 test "restarts change no reading's time or temperature, and mark no link down" (seed: Int) {
   // With this penalty only A sends, and only to G, whose beacon it hears every second.
-  yard = "run 2m\ninterval 7s\npenalty 99\ngateway G 0,0 tier 1\nreefers 1,0 A\nreefers 2,0 B\n"
+  yard = "run 2m\ninterval 7s\npenalty 99\n{beside_gateway}reefers 2,0 B\n"
   var rng = random.new(seed), text = "{yard}"
   for time in 0..120 {
     if rng.chance(0.2) { text += "at {time}s restart A\n" }

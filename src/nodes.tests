@@ -1,10 +1,12 @@
-const reading = Reading { id: ReadingId { origin: 0, taken_at: 0 }, tenths_celsius: -180 }
+import ./samples { reading }
+
+const first = reading(0)
 
 // Returns two radios that will pass a reading to and fro. The first one holds it.
 fn two_radios() -> Nodes {
   var nodes = Nodes.new(2)
   for id in 0..2 { nodes.add_radio(id, Tuning { capacity: 4, hop_penalty: 0 }) }
-  expect nodes.store(reading)
+  expect nodes.store(first)
   nodes
 }
 
@@ -24,7 +26,7 @@ test "a reading that has come back survives a repeat of the transfer that took i
   nodes.complete(outward)
   nodes.complete(nodes.must_send(1, 0))
   nodes.complete(outward)
-  expect nodes.devices.map(device => device.carried()) == [[reading.id], []]
+  expect nodes.devices.map(device => device.carried()) == [[first.id], []]
 }
 
 test "a reading survives when two radios that hold it pass it to each other at once" {
@@ -33,13 +35,13 @@ test "a reading survives when two radios that hold it pass it to each other at o
   outward_ack = nodes.deliver_transfer(outward, 0) else panic("there's room")
 
   // A second reading makes the way back downhill.
-  second = ReadingId { origin: 1, taken_at: 0 }
-  expect nodes.store(Reading { ..reading, id: second })
+  second = reading(0, origin: 1)
+  expect nodes.store(second)
   back_ack = nodes.deliver_transfer(nodes.must_send(1, 0), 0) else panic("there's room")
 
   nodes.deliver_ack(outward_ack, 0)
   nodes.deliver_ack(back_ack, 0)
-  expect nodes.devices.map(device => device.carried()) == [[reading.id], [second]]
+  expect nodes.devices.map(device => device.carried()) == [[first.id], [second.id]]
 }
 
 test "a transfer to a container that has just left isn't acknowledged" {
@@ -48,7 +50,7 @@ test "a transfer to a container that has just left isn't acknowledged" {
   nodes.give_notice(1)
   nodes.leave(1, 0)
   expect nodes.deliver_transfer(transfer, 0) is none
-  expect nodes.queued() == [reading.id]
+  expect nodes.queued() == [first.id]
 }
 
 test "a transfer from a container that has just left still arrives" {
@@ -57,5 +59,5 @@ test "a transfer from a container that has just left still arrives" {
   nodes.give_notice(0)
   nodes.leave(0, 0)
   nodes.complete(transfer)
-  expect nodes.departures[0].aboard == [reading.id] and nodes.queued() == [reading.id]
+  expect nodes.departures[0].aboard == [first.id] and nodes.queued() == [first.id]
 }

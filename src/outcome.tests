@@ -1,6 +1,7 @@
 import random
 import ./frames { NodeId }
 import ./random_yards { random_scenario }
+import ./samples { beside_gateway }
 import ./scenario { parse }
 
 test percentile {
@@ -12,8 +13,7 @@ test percentile {
 }
 
 test "the periods cover the run, even when it doesn't divide evenly" {
-  outcome =
-    play(parse("run 25s\ninterval 1s\ngateway G 0,0 tier 1\nreefers 1,0 A\nreefers 9,9 B"), 1)
+  outcome = play(parse("run 25s\ninterval 1s\n{beside_gateway}reefers 9,9 B"), 1)
   expect outcome.periods.map(period => period.start) == [0, 3, 6, 9, 12, 15, 18, 21, 24]
   expect outcome.periods.map(period => period.delays.size) == [3, 3, 3, 3, 3, 3, 3, 3, 1]
   expect outcome.periods.map(period => period.queued) == [3, 6, 9, 12, 15, 16, 16, 16, 16]
@@ -26,12 +26,7 @@ test "the timeline counts a copy, and the readings that are still queued don't" 
 }
 
 test "a reading that leaves isn't lost if a gateway already has it" {
-  outcome = play(
-    parse(
-      "run 5m\ngateway G 0,0 tier 1\nreefers 1,0 A\nlose-acks 100% for 5m\nat 3m depart A in 9s"
-    ),
-    1,
-  )
+  outcome = play(parse("run 5m\n{beside_gateway}lose-acks 100% for 5m\nat 3m depart A in 9s"), 1)
   stored = outcome.network.nodes.stored
   expect outcome.network.nodes.departures[0].aboard == stored and stored.size == 3
   expect outcome.left_with == [stored[1..]] and outcome.still_queued.is_empty()

@@ -1,12 +1,15 @@
-import ./frames { ReadingId, Role }
-
-fn reading(taken_at: Seconds) -> Reading {
-  Reading { id: ReadingId { origin: 0, taken_at }, tenths_celsius: -180 }
-}
+import ./frames { Role }
+import ./samples { reading }
+import ./tuning { Positive }
 
 // Returns a radio with room for four readings, which holds those taken at these times.
-fn radio_with(id: NodeId, times: [Seconds]) -> Radio {
-  var radio = Radio.new(id, Tuning { capacity: 4, hop_penalty: 1 })
+fn radio_with(
+  id: NodeId,
+  times: [Seconds],
+  patience: Positive? = none,
+  hop_penalty: u32 = 1,
+) -> Radio {
+  var radio = Radio.new(id, Tuning { capacity: 4, hop_penalty, patience })
   for time in times { expect radio.store(reading(time)) }
   radio
 }
@@ -249,13 +252,6 @@ test "restarts call for one beacon, which a neighbor takes as the next, with non
   expect restarted.beacon(12) is none
 }
 
-// Returns radio 0, which holds these readings, and makes blanks on its third stuck turn.
-fn patient_radio(times: [Seconds], hop_penalty: u32 = 1) -> Radio {
-  var radio = Radio.new(0, Tuning { capacity: 4, hop_penalty, patience: 3 })
-  for time in times { expect radio.store(reading(time)) }
-  radio
-}
-
 // Hears the next beacon of node 1, which is the radio's only neighbor.
 fn Radio.hear_of(edit self, readings: u32, blanks: BlankCount = 0, role: Role = :staying) {
   number = @neighbors.known.first().map(known => known.last_beacon_number + 1) else 0
@@ -265,14 +261,14 @@ fn Radio.hear_of(edit self, readings: u32, blanks: BlankCount = 0, role: Role = 
 fn Radio.turns(edit self, count: Size) -> List<Turn> { List.filled_by(count, _ => @take_turn(0)) }
 
 test "a radio that runs out of patience makes just enough blanks, and sends on its next turn" {
-  var radio = patient_radio([1])
+  var radio = radio_with(0, [1], patience: 3)
   radio.hear_of(readings: 2, blanks: 5)
   expect radio.turns(3) == [:wait, :wait, :make_blanks(8)]
   expect radio.take_turn(0) is :send_reading(_) and radio.blanks == 8
 }
 
 test "blanks are made for the neighbor with room that needs fewest, counting its penalty" {
-  var radio = patient_radio([1])
+  var radio = radio_with(0, [1], patience: 3)
   for (from, role, readings, blanks) in [
     (1, Role.staying, 4, 0),
     (2, :departing, 0, 0),
@@ -288,7 +284,7 @@ test "blanks are made for the neighbor with room that needs fewest, counting its
 }
 
 test "a radio makes blanks to get over a weak link to a gateway" {
-  var radio = patient_radio([1])
+  var radio = radio_with(0, [1], patience: 3)
   radio.hear_of(readings: 0, role: :gateway)
   expect radio.turns(3).all(turn => turn is :send_reading(_))  // None of these is answered.
   expect radio.turns(3) == [:wait, :wait, :make_blanks(1)]
@@ -296,7 +292,7 @@ test "a radio makes blanks to get over a weak link to a gateway" {
 
 test "a turn with no room in sight isn't stuck, and neither it nor an outage restarts the count" {
   (readings, role) = each((u32(4), Role.staying), (u32(0), Role.departing))
-  var radio = patient_radio([1])
+  var radio = radio_with(0, [1], patience: 3)
   expect radio.turns(5).all(turn => turn is :wait)
   radio.hear_of(readings: 0)
   expect radio.take_turn(0) is :wait
@@ -310,7 +306,7 @@ test "a turn with no room in sight isn't stuck, and neither it nor an outage res
 type CountReset = sending | making | moving | restarting
 
 test "the count of stuck turns starts again on sending a reading, making blanks, a move or a restart" {
-  var radio = patient_radio([1, 2])
+  var radio = radio_with(0, [1, 2], patience: 3)
   radio.hear_of(readings: 3)
   expect radio.turns(2) == [:wait, :wait]
   match each(CountReset.all) {
@@ -329,7 +325,7 @@ test "the count of stuck turns starts again on sending a reading, making blanks,
 
 // Returns a radio with one reading and nine blanks.
 fn radio_with_blanks() -> Radio {
-  var radio = patient_radio([1])
+  var radio = radio_with(0, [1], patience: 3)
   radio.hear_of(readings: 0, blanks: 8)
   expect radio.turns(3)[2] == :make_blanks(9)
   radio
@@ -358,14 +354,14 @@ test "a restarted radio advertises its readings and no blanks" {
 }
 
 test "blanks can outnumber an Int" {
-  var radio = patient_radio([1], hop_penalty: u32.max_value())
+  var radio = radio_with(0, [1], patience: 3, hop_penalty: u32.max_value())
   radio.hear_of(readings: 0, blanks: Int.max_value())
   expect radio.turns(4)[3] is :send_reading(_)
   expect radio.blanks == i128(Int.max_value()) + u32.max_value()
 }
 
 test "a radio with no reading gives up a blank each turn, and its records stay as they were" {
-  var radio = patient_radio([])
+  var radio = radio_with(0, [], patience: 3)
   radio.hear_of(readings: 4)
   records = radio.neighbors.known
   for _ in 0..7 { radio.receive_blank() }
@@ -381,7 +377,7 @@ test "a radio that holds a reading passes on no blank, even if the reading can't
 }
 
 test "a full radio takes a blank, which calls for a beacon, and a departing radio discards one" {
-  var radio = patient_radio([1, 2, 3, 4])
+  var radio = radio_with(0, [1, 2, 3, 4], patience: 3)
   expect radio.beacon(0) is not none
   radio.receive_blank()
   expect radio.beacon(1)?.advert == Advert { from: 0, role: :staying, readings: 4, blanks: 1 }
@@ -391,7 +387,7 @@ test "a full radio takes a blank, which calls for a beacon, and a departing radi
 }
 
 test "a reading in place of a blank calls for a beacon, though the backlog is the same" {
-  var radio = patient_radio([])
+  var radio = radio_with(0, [], patience: 3)
   radio.hear_of(readings: 0, role: :gateway)
   radio.receive_blank()
   expect radio.beacon(0) is not none

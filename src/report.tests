@@ -3,16 +3,15 @@ import random
 import ./frames { ReadingId }
 import ./outcome { play }
 import ./random_yards { random_scenario }
+import ./samples { beside_gateway }
 import ./scenario { parse }
-
-const beside_gateway = "interval 1s\ngateway G 0,0 tier 1\nreefers 1,0 A\n"
 
 // Returns a section's rows, without its title or the spaces that line up its columns.
 fn rows_of(text: Str) -> List<Text> { text.lines()[1..].map(line => line.words().list().join(" ")) }
 
 // The gateway is off in each odd second, so reading n arrives at 2n, and the delays are 0 to 99.
 fn growing_delays() -> Outcome {
-  var text = "run 200s\ncapacity 200\n{beside_gateway}"
+  var text = "run 200s\ncapacity 200\ninterval 1s\n{beside_gateway}"
   for time in 1..200 by 2 { text += "at {time}s outage G for 1s\n" }
   play(parse(text), 1)
 }
@@ -46,7 +45,7 @@ test "the five most congested radios are those full for longest, and then those 
 test "a reading that was delivered but is still aboard is neither handed off nor undelivered" {
   // A holds ten. Three are acknowledged, and the fourth arrives twice without A learning of it.
   events = "outage G for 10s\nat 10s depart A in 5s\nat 13s lose-acks 100% for 5s"
-  outcome = play(parse("run 20s\n{beside_gateway}{events}"), 1)
+  outcome = play(parse("run 20s\ninterval 1s\n{beside_gateway}{events}"), 1)
   expect rows_of(departures(outcome))
     == ["container left at held handed off undelivered", "A 15s 10 3 6"]
   expect rows_of(traffic(outcome)) == [
@@ -76,7 +75,7 @@ test "when two handoffs go for one free place, one is refused" {
 
 test "the CSV has each delivery's container, times, temperature and gateway" (seed: Int) {
   yard = "gateway H 9,0 tier 1\nreefers 8,0 B\nreefers 7,0 C"
-  outcome = play(parse("run 20s\n{beside_gateway}{yard}"), seed)
+  outcome = play(parse("run 20s\ninterval 1s\n{beside_gateway}{yard}"), seed)
   names = ["G", "A", "H", "B", "C"]
   expected = outcome.network.nodes.ledger.deliveries.map(each => {
     (id, below_zero) = (each.reading.id, -each.reading.tenths_celsius)
