@@ -29,6 +29,24 @@ fn Radio.must_accept(edit self, transfer: Transfer) -> Ack {
   @receive(transfer) else panic("there's room")
 }
 
+// Hears the next beacon of node 1, which is the radio's only neighbor.
+fn Radio.hear_of(edit self, readings: u32, blanks: BlankCount = 0, role: Role = :staying) {
+  number = @neighbors.known.first().map(known => known.last_beacon_number + 1) else 0
+  @hear(Beacon { advert: Advert { from: 1, role, readings, blanks }, number }, 0)
+}
+
+fn Radio.turns(edit self, count: Size) -> List<Turn> { List.filled_by(count, _ => @take_turn(0)) }
+
+// Returns a radio with one reading and nine blanks.
+fn radio_with_blanks() -> Radio {
+  var radio = radio_with(0, [1], patience: 3)
+  radio.hear_of(readings: 0, blanks: 8)
+  expect radio.turns(3)[2] == :make_blanks(9)
+  radio
+}
+
+// Sending and receiving
+
 test "readings move, oldest first, until the queues are level" {
   var sender = radio_with(0, [1, 2, 3, 4]), receiver = radio_with(1, [])
   sender.listen_to(edit receiver)
@@ -51,6 +69,15 @@ test "a radio that has filled up since its beacon refuses in silence, and accept
   expect receiver.times() == [6, 7, 8, 1]
 }
 
+test "a full or departing radio refuses even a reading that it holds" {
+  var full = radio_with(1, [1, 2, 3, 4]), departing = radio_with(1, [1, 2])
+  departing.give_notice()
+  transfer = Transfer { from: 0, to: 1, ticket: 7, reading: reading(each(1, 2)) }
+  expect full.receive(transfer) is none and departing.receive(transfer) is none
+}
+
+// Retries and copies
+
 test "a retry after a lost acknowledgment makes no second copy in that neighbor" {
   var sender = radio_with(0, [1, 2, 3]), receiver = radio_with(1, [])
   sender.listen_to(edit receiver)
@@ -58,6 +85,15 @@ test "a retry after a lost acknowledgment makes no second copy in that neighbor"
   sender.hear_ack(receiver.must_accept(sender.must_send()), 0)
   sender.hear_ack(late_ack, 0)
   expect sender.times() == [2, 3] and receiver.times() == [1]
+}
+
+test "two senders' tickets aren't confused, though they have the same number" {
+  var receiver = radio_with(0, [])
+  for from in [1, 2, 1, 2] {
+    _ = receiver.must_accept(Transfer { from, to: 0, ticket: 7, reading: reading(from) })
+  }
+
+  expect receiver.times() == [1, 2]
 }
 
 test "a reading that comes by a second time is stored again" {
@@ -76,13 +112,6 @@ test "a reading that's already queued is acknowledged, and keeps its place" {
   expect receiver.times() == [1, 2, 3] and receiver.is_retry(transfer)
 }
 
-test "a full or departing radio refuses even a reading that it holds" {
-  var full = radio_with(1, [1, 2, 3, 4]), departing = radio_with(1, [1, 2])
-  departing.give_notice()
-  transfer = Transfer { from: 0, to: 1, ticket: 7, reading: reading(each(1, 2)) }
-  expect full.receive(transfer) is none and departing.receive(transfer) is none
-}
-
 test "a reading that's accepted again on its way out stays, and the link isn't blamed" {
   var sender = radio_with(0, [1, 2, 3]), receiver = radio_with(1, [])
   sender.listen_to(edit receiver)
@@ -96,14 +125,7 @@ test "a reading that's accepted again on its way out stays, and the link isn't b
   expect sender.neighbors.known.map(each => each.quality) == [78]
 }
 
-test "two senders' tickets aren't confused, though they have the same number" {
-  var receiver = radio_with(0, [])
-  for from in [1, 2, 1, 2] {
-    _ = receiver.must_accept(Transfer { from, to: 0, ticket: 7, reading: reading(from) })
-  }
-
-  expect receiver.times() == [1, 2]
-}
+// Records of neighbors
 
 test "a radio turns to another neighbor when one stops answering" {
   var sender = radio_with(0, [1, 2, 3, 4]), silent = radio_with(1, []), other = radio_with(2, [5])
@@ -120,6 +142,16 @@ test "an acknowledgment raises the link's quality" {
   expect sender.neighbors.known.map(each => each.quality) == [74]
 }
 
+test "a radio stops sending to a neighbor that has gone silent, unless it has acknowledged since" {
+  var sender = radio_with(0, [1, 2, 3, 4]), receiver = radio_with(1, [])
+  sender.listen_to(edit receiver)
+  sender.hear_ack(receiver.must_accept(sender.must_send()), 30)
+  expect sender.take_turn(70) is :send_reading(_)
+  expect sender.take_turn(71) is :wait and sender.neighbors.known.is_empty()
+}
+
+// Beacons
+
 test "a beacon goes out when the backlog changes, and otherwise every ten seconds" {
   var radio = radio_with(0, []), sent = List<(Int, Int)>()
   for now in 0..25 {
@@ -129,6 +161,27 @@ test "a beacon goes out when the backlog changes, and otherwise every ten second
 
   expect sent == [(0, 0), (10, 1), (13, 2), (23, 3)]
 }
+
+test "a full radio takes a blank, which calls for a beacon, and a departing radio discards one" {
+  var radio = radio_with(0, [1, 2, 3, 4], patience: 3)
+  expect radio.beacon(0) is not none
+  radio.receive_blank()
+  expect radio.beacon(1)?.advert == Advert { from: 0, role: :staying, readings: 4, blanks: 1 }
+  radio.give_notice()
+  radio.receive_blank()
+  expect radio.blanks == 0
+}
+
+test "a reading in place of a blank calls for a beacon, though the backlog is the same" {
+  var radio = radio_with(0, [], patience: 3)
+  radio.hear_of(readings: 0, role: :gateway)
+  radio.receive_blank()
+  expect radio.beacon(0) is not none
+  expect radio.take_turn(0) is :send_blank(_) and radio.store(reading(1))
+  expect radio.beacon(1) is not none
+}
+
+// Notice
 
 test "a departing radio hands everything to a neighbor with a longer queue" {
   var departing = radio_with(0, [1]), staying = radio_with(1, [2, 3, 4])
@@ -157,19 +210,13 @@ test "a departing radio refuses readings, and its next beacon stops them coming"
   expect sender.take_turn(1) is :wait
 }
 
-test "a radio stops sending to a neighbor that has gone silent, unless it has acknowledged since" {
-  var sender = radio_with(0, [1, 2, 3, 4]), receiver = radio_with(1, [])
-  sender.listen_to(edit receiver)
-  sender.hear_ack(receiver.must_accept(sender.must_send()), 30)
-  expect sender.take_turn(70) is :send_reading(_)
-  expect sender.take_turn(71) is :wait and sender.neighbors.known.is_empty()
-}
-
 test "a departing radio refuses even its own sensor's reading" {
   var departing = radio_with(0, [1])
   departing.give_notice()
   expect not departing.store(reading(2)) and departing.times() == [1]
 }
+
+// Moves and restarts
 
 test "a moved radio sends nothing until it hears a beacon, and then trusts the link as a new one" {
   var sender = radio_with(0, [1, 2, 3, 4]), receiver = radio_with(1, [])
@@ -252,13 +299,7 @@ test "restarts call for one beacon, which a neighbor takes as the next, with non
   expect restarted.beacon(12) is none
 }
 
-// Hears the next beacon of node 1, which is the radio's only neighbor.
-fn Radio.hear_of(edit self, readings: u32, blanks: BlankCount = 0, role: Role = :staying) {
-  number = @neighbors.known.first().map(known => known.last_beacon_number + 1) else 0
-  @hear(Beacon { advert: Advert { from: 1, role, readings, blanks }, number }, 0)
-}
-
-fn Radio.turns(edit self, count: Size) -> List<Turn> { List.filled_by(count, _ => @take_turn(0)) }
+// Making blanks
 
 test "a radio that runs out of patience makes just enough blanks, and sends on its next turn" {
   var radio = radio_with(0, [1], patience: 3)
@@ -323,13 +364,14 @@ test "the count of stuck turns starts again on sending a reading, making blanks,
   expect radio.turns(3) is [:wait, :wait, :make_blanks(_)]
 }
 
-// Returns a radio with one reading and nine blanks.
-fn radio_with_blanks() -> Radio {
-  var radio = radio_with(0, [1], patience: 3)
-  radio.hear_of(readings: 0, blanks: 8)
-  expect radio.turns(3)[2] == :make_blanks(9)
-  radio
+test "blanks can outnumber an Int" {
+  var radio = radio_with(0, [1], patience: 3, hop_penalty: u32.max_value())
+  radio.hear_of(readings: 0, blanks: Int.max_value())
+  expect radio.turns(4)[3] is :send_reading(_)
+  expect radio.blanks == i128(Int.max_value()) + u32.max_value()
 }
+
+// Holding and passing blanks
 
 test "blanks take no room, and are advertised beside the readings" {
   var radio = radio_with_blanks()
@@ -353,13 +395,6 @@ test "a restarted radio advertises its readings and no blanks" {
   expect radio.beacon(0)?.advert == Advert { from: 0, role: :staying, readings: 1, blanks: 0 }
 }
 
-test "blanks can outnumber an Int" {
-  var radio = radio_with(0, [1], patience: 3, hop_penalty: u32.max_value())
-  radio.hear_of(readings: 0, blanks: Int.max_value())
-  expect radio.turns(4)[3] is :send_reading(_)
-  expect radio.blanks == i128(Int.max_value()) + u32.max_value()
-}
-
 test "a radio with no reading gives up a blank each turn, and its records stay as they were" {
   var radio = radio_with(0, [], patience: 3)
   radio.hear_of(readings: 4)
@@ -374,23 +409,4 @@ test "a radio that holds a reading passes on no blank, even if the reading can't
   var radio = radio_with_blanks()
   radio.hear_of(readings: 4)
   expect radio.turns(5).all(turn => turn is :wait)
-}
-
-test "a full radio takes a blank, which calls for a beacon, and a departing radio discards one" {
-  var radio = radio_with(0, [1, 2, 3, 4], patience: 3)
-  expect radio.beacon(0) is not none
-  radio.receive_blank()
-  expect radio.beacon(1)?.advert == Advert { from: 0, role: :staying, readings: 4, blanks: 1 }
-  radio.give_notice()
-  radio.receive_blank()
-  expect radio.blanks == 0
-}
-
-test "a reading in place of a blank calls for a beacon, though the backlog is the same" {
-  var radio = radio_with(0, [], patience: 3)
-  radio.hear_of(readings: 0, role: :gateway)
-  radio.receive_blank()
-  expect radio.beacon(0) is not none
-  expect radio.take_turn(0) is :send_blank(_) and radio.store(reading(1))
-  expect radio.beacon(1) is not none
 }
