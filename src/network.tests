@@ -356,6 +356,12 @@ test "lost acknowledgments make copies, and each reading is still listed once" {
     and network.nodes.ledger.copies_dropped == network.counters.acks_lost
 }
 
+test "two faults that each lose half of the acknowledgments together lose three quarters" {
+  faults = "lose-acks 50% for 20m\nlose-acks 50% for 20m"
+  counters = played("run 20m\ninterval 1s\n{beside_gateway}{faults}", seed: each(1..=3)).counters
+  expect 70 <= counters.acks_lost * 100 / counters.transfers_sent < 80
+}
+
 // Departures
 
 test "a departing container hands off one reading a second, and takes the rest with it" {
