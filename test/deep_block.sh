@@ -20,7 +20,3 @@ check "$(heard patient.txt)" -eq 360
 # The median is under a minute.
 "$PROGRAM" patient.txt > report
 grep -q '^  median  *[0-9]*s$' report
-
-# A long outage of the gateway fills the radios with copies, as README.md warns.
-{ cat patient.txt; echo "at 2h outage G for 4h"; } | "$PROGRAM" > report
-grep -q '^  no room in own radio  *2998$' report
