@@ -133,3 +133,11 @@ test "bad input is named, with its exit code" with scenarios {
       == CommandResult { exit_code: 1, stderr: "reefers: the scenario isn't UTF-8\n" }
   })
 }
+
+test "a scenario that isn't UTF-8 is refused, even if that's only in a comment" with scenarios {
+  latin1_degree = [u8(0xb0)]
+  with_tool(() => {
+    expect run_command("", input: concat(["run 1s # -18 ", latin1_degree, "C\n"]))
+      == CommandResult { exit_code: 1, stderr: "reefers: the scenario isn't UTF-8\n" }
+  })
+}
