@@ -30,8 +30,6 @@ README.md explains the words that are used here.
 ### Sending and receiving
 - A radio sends its readings in the order that it queued them. A tie between neighbors goes to the
   one that it has known longest. A retry is a new decision about where to send.
-- A link's penalty is the retries that a reading is expected to need on it, rounded down, plus the
-  scenario's `penalty` if the neighbor isn't a gateway.
 - In a departing container's handoffs, a gateway counts as an empty radio.
 - If a radio accepts the very reading that it's passing on, it keeps it even if its own transfer is
   acknowledged, and sends it again. A reading that has left a radio can come back and be queued again.

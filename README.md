@@ -1,9 +1,15 @@
 # reefers
 
-Simulates radios on stacked refrigerated containers ("reefers") that get temperature readings to
-gateways by backpressure, with no routes. Each radio tells its neighbors how much it has queued, and
-sends where the drop in backlog, times the link's quality, is greatest. Given a scenario of crane
-moves and faults, the command reports delays, congestion and the readings that left undelivered.
+This program simulates the radios on stacked refrigerated containers ("reefers") in a port. The
+radios have to get temperature readings to a gateway, while cranes keep moving the steel that blocks
+their signals. They build no routes. Each just passes its readings toward shorter queues.
+
+You describe a yard, with its crane moves and faults, in a *scenario*. The program plays it, and
+reports the delays, the congestion and the readings that left the yard undelivered.
+
+## Running it
+
+Run these commands from the project's top folder.
 
     stet build
     tmp/main examples/wall.txt                # the report
@@ -12,7 +18,7 @@ moves and faults, the command reports delays, congestion and the readings that l
     tmp/main examples/wall.txt --containers   # how well each reefer was heard, as CSV
 
 In that example a wall goes up at 30m. At 50m two reefers are set down by its end, and the readings
-find their way around. This is part of the report:
+find their way around. This is part of what the first run prints:
 
     Timeline
        from  delivered  median delay  queued at end
@@ -24,15 +30,48 @@ find their way around. This is part of the report:
         50m        322        15m46s             82
          1h        197         3m45s             47
 
-With no file it reads standard input. It exits with 1 for a mistake in the scenario, 2 for a bad
-option or a file that can't be read, and 3 if output was lost. A day with 1,000 containers takes
-about 20 seconds.
+With no file, the program reads the scenario from standard input. It exits with 1 for a mistake in
+the scenario, 2 for a bad option or a file that can't be read, and 3 if output was lost. A day with
+1,000 containers takes about 20 seconds.
+
+## How the radios work
+
+Each radio keeps a queue of readings, and has one *turn* each second. Radios and gateways are both
+called *nodes*, and a message between two of them is a *frame*. A radio's *neighbors* are the nodes
+that it has lately heard.
+
+- A radio's **backlog** is the number of readings in its queue, plus any blanks. A gateway's backlog
+  is always 0, so readings drain toward it.
+- A **blank** is a unit of backlog that carries no reading. If the scenario sets `patience`, a radio
+  that's *stuck* for that long, with too small a backlog to send a reading, makes [blanks](#blanks)
+  to raise it. Otherwise there are none.
+- A **transfer** carries one reading to a neighbor. The sender keeps the reading until the neighbor
+  *acknowledges* it, so a lost acknowledgment can leave a *copy* in each. The gateways' combined
+  output still lists that reading once.
+- A container gets **notice** when it's told that it will leave. Until then it's *staying*. From then
+  until it leaves it's *departing*: it stops measuring, accepts nothing, and *hands off* its readings
+  to any staying neighbor or gateway that has room.
+- A **beacon** is a frame to every node in reach. In it, and in each acknowledgment, a node
+  *advertises* its counts of readings and blanks, and whether it's a gateway, a staying radio or a
+  departing one. A radio sends a beacon when any of that changes, and at least every 10 seconds.
+- A radio's **record** of a neighbor is what it last heard that neighbor advertise.
+- A link's **quality** is the share of frames that the radio estimates will get across it. Its
+  **penalty** is the retries that a reading is expected to need on it, rounded down, plus the
+  scenario's `penalty` if the neighbor isn't a gateway.
+
+A staying radio makes an *ordinary transfer* only when its backlog exceeds a neighbor's by more than
+the link's penalty. Of the neighbors that qualify, it picks the one where the drop in backlog, times
+the link's quality, is greatest. A full radio refuses a reading without acknowledging it.
 
 ## Scenarios
 
 Each line is a setting or an event. A time is like `90s`, `5m` or `2h`, and a spot is `X,Y`. An event
-happens at the start, unless its line begins with `at TIME`. Lines go in time order. Nothing can be
-named `at`.
+happens at the start, unless its line begins with `at TIME`. Lines go in time order. A scenario must
+be UTF-8, comments included.
+
+A name is made of ASCII letters, digits, `-` and `_`, and nothing can be named `at`. Every word after
+the spot in `reefers` and `boxes`, up to any comment, is taken as a name. So `reefers 2,0 B tier 2`
+makes three reefers, called `B`, `tier` and `2`.
 
 A `#` at the start of a line, or after white space, begins a comment, which may hold any text. Any
 other `#` is a mistake, as in `C#1` or `run 2h# note`. A line, and its comment, ends with LF, CR LF or
@@ -52,11 +91,14 @@ CR alone. A scenario may mix them, and the line numbers in messages count them a
 | `reefers X,Y NAME...` | Containers with radios are put on a stack, lowest first |
 | `boxes X,Y NAME...` | The same, for plain steel containers |
 | `move NAME to X,Y` | A crane moves a container to the top of a stack. Any above it come down a tier. Its radio forgets its neighbors, and may wait 10 seconds to hear another radio |
-| `depart NAME in TIME` | A container hands off its readings for that long, and then leaves, even if the run ends just then. With longer notice, it's still in the yard |
+| `depart NAME in TIME` | A container gets notice, hands off its readings for that long, and then leaves, even if the run ends just then. With longer notice, it's still in the yard |
 | `outage NAME for TIME` | A radio or a gateway is switched off |
 | `restart NAME` | A reefer's radio [reboots](#restarts), and keeps its queued readings |
 | `noise N% for TIME` | That share of all frames is lost |
 | `lose-acks N% for TIME` | That share of acknowledgments is lost |
+
+Faults that overlap combine, so two lines of `lose-acks 50%` lose 75% of the acknowledgments. A later
+line, such as `noise 0%` or a shorter `outage`, never ends an earlier one.
 
 Each container fills one cubic cell. A frame travels up to 4 cells in a straight line, and any
 container in the way stops it. All frames arrive across 1 cell, falling to 55% across 4. A radio
@@ -66,7 +108,8 @@ A reading that comes due while its container's radio is switched off is missed. 
 end with `missed in outages` if there are any. They aren't `taken`, and neither CSV counts them. None
 comes due from a container's notice on.
 
-Some results may surprise you:
+## Results that may surprise you
+
 - **A diagonal wall leaks.** Frames pass where containers meet at an edge or a corner, so even a
   reefer with steel on every side and on top can reach a gateway.
 - **At `penalty 0`, radios can pass a reading back and forth indefinitely, even within reach of a
@@ -77,8 +120,15 @@ Some results may surprise you:
 - **Without `patience`, the last readings wait for newer ones.** A transfer needs a difference in
   backlog, so a radio keeps about `penalty` readings for each hop past the first. They move on only
   when newer ones arrive, which can take many hours if readings are rare.
+- **Without `patience`, a small capacity or a large penalty can leave far reefers unheard for good,**
+  and not just for hours, since their queues can't hold enough to make that difference. With
+  `capacity 2`, the third reefer in a row from a gateway gets none of a week's readings through
+  (test/unheard_row.sh).
 - **With `patience`, radios that are cut off from every gateway keep making blanks and shuffling
   readings,** so some may fill sooner. The shuffling also makes copies, which take up room.
+- **With `patience`, a long gateway outage can fill the radios with copies.** In the deep block that's
+  described under [Blanks](#blanks), with `patience 10s`, `at 2h outage G for 4h` leaves 2,998
+  readings with no room (slow/deep_block_outage.sh).
 - **Copies can still take up room.** A radio never holds a reading twice, but different radios can
   each hold it. With `penalty 0` and many lost acknowledgments, that can fill the queues.
 
@@ -105,14 +155,14 @@ link. The container measures just as it would have, and the report still covers 
 
 ## Blanks
 
-Backlogs have to slope toward a gateway. With `patience`, radios build that slope from blanks, which
-are units of backlog that carry no reading. Take a block that's 30 stacks deep, 4 wide and 3 high,
-with a gateway at one end and `interval 15m` (test/deep_block.sh). Over a day, 168 of its 360 reefers
-are never heard, and the median delay is 59 minutes. With `patience 10s` all are heard, and the
-median is 16 seconds. That's at the default penalty. Blanks don't ensure that every reefer is heard,
-and at `penalty 0` even one that's within reach of a gateway may never be.
+Backlogs have to slope toward a gateway. With `patience`, radios build that slope from blanks. Take
+a deep block, which is 30 stacks deep, 4 wide and 3 high, with a gateway at one end and
+`interval 15m` (test/deep_block.sh). Over a day, 168 of its 360 reefers are never heard, and the
+median delay is 59 minutes. With `patience 10s` all are heard, and the median is 16 seconds. That's at
+the default penalty. Blanks don't ensure that every reefer is heard, and at `penalty 0` even one
+that's within reach of a gateway may never be.
 
-- **A backlog** is a radio's readings plus its blanks, which have no limit. It advertises both.
+- **Blanks take no room,** and have no limit. A radio advertises them apart from its readings.
   Ordinary transfers compare backlogs, but no reading goes to a neighbor that's on record as full.
   Fullness, a departing container's handoffs and the report's queue figures go by readings alone.
 - **Making blanks.** A radio that's switched on has a turn each second. The turn is stuck if it holds
@@ -142,26 +192,12 @@ has a row, in the scenario's order, even if it left or was never heard.
 At any second, a reefer's news dates from the taking of its newest reading that was delivered before
 that second, or from its arrival if there's none.
 
-## The code
+## What's proved
 
-The nodes' rules are in src/radio.stet, neighbors.stet, gateway.stet and ledger.stet, and know
-nothing of the simulation. src/nodes.stet holds all the nodes, and the claims that span them.
-src/yard.stet and network.stet are the world that they run in.
-
-## What's checked
-
-The proofs cover what the nodes (the radios and gateways) do when they're called. They don't rule out
-a panic, or show that a reading ever reaches a gateway. **That the simulation makes the right calls is
-only tested:** that it gives each node the scenario's settings, the right time and its turns, plays
-each event when it's due, departures included, and passes on the frames that it should.
-
-Some words that are used below:
-- A node *advertises* its counts of readings and blanks, and whether it's a gateway, a staying radio
-  or a departing one. It does so in each acknowledgment, and in *beacons* to all its neighbors.
-- A radio's *record* of a neighbor is what it last heard that neighbor advertise.
-- A radio is *departing* once `depart` has given it *notice*, and *staying* until then.
-- A *ticket* is the number that a radio gives a reading in its queue. A transfer and its
-  acknowledgment carry it.
+The compiler proves these statements for every input. They cover what the nodes do when they're
+called, and a few steps of reading a scenario and working out the report. They don't rule out a panic,
+or show that a reading ever reaches a gateway. They rely on some parts that are
+[only tested](#whats-only-tested), such as the simulation making the right calls.
 
 ### Proved for the whole network
 These hold at any size, however frames are lost, repeated, delayed or reordered.
@@ -171,8 +207,7 @@ These hold at any size, however frames are lost, repeated, delayed or reordered.
   and the time of its first arrival. Every reading there is one that its own radio queued, with the
   same temperature.
 - At the end of a run, each reading that was queued and not delivered is put down as still queued if
-  a copy is in the yard, and otherwise to the last container that left with one. That each is
-  counted just once is only tested.
+  a copy is in the yard, and otherwise to the last container that left with one.
 - A blank that arrives changes no radio's readings or its room for more, and is never listed.
 - Each record of a neighbor is something that it advertised, and was true then. It may be out of
   date. An acknowledgment that came late would even replace a newer record, since it has no sequence
@@ -181,14 +216,15 @@ These hold at any size, however frames are lost, repeated, delayed or reordered.
 ### Proved for each radio
 **Sending**
 - A staying radio sends a reading or a blank only when its backlog, less the one on record for the
-  neighbor, exceeds the link's penalty as NOTES.md defines it. A reading goes only to a neighbor
-  that's on record as having room, and a blank only from a radio with no reading.
+  neighbor, exceeds the link's penalty. A reading goes only to a neighbor that's on record as having
+  room, and a blank only from a radio with no reading.
 - If any staying neighbor or gateway qualifies it does send, to one where the drop in backlog, times
   the link's quality, is greatest.
 - A departing radio takes on nothing more. It offers a reading whenever it has one and knows of a
   gateway or a staying neighbor with room. It picks one whose free room, times the link's quality, is
   greatest.
-- Sending leaves a reading in the queue. An acknowledgment removes only the first reading, and only
+- Sending leaves a reading in the queue. Each queued reading has a number, its *ticket*, which a
+  transfer and its acknowledgment carry. An acknowledgment removes only the first reading, and only
   if it names that reading's ticket. No ticket is given twice.
 
 **Receiving**
@@ -219,40 +255,61 @@ These hold at any size, however frames are lost, repeated, delayed or reordered.
   beacon is late or a repeat. An acknowledgment only updates it.
 - On its turn, it considers each of its records that's at most 40 seconds old.
 
-The rules for sending and for blanks go by those records, and **the rest of keeping them is only
-tested:** that each next beacon counts as new, that a record is rightly dated, that a neighbor is
-forgotten neither too soon nor too late, and the estimate of a link's quality, including that it
-survives the neighbor's restart. So is breaking a tie between neighbors.
-
 ### Proved for the report
 - When a sensor is given its turn, a reading that's due is counted once: as missed if its radio is
-  switched off, and otherwise as taken. That readings come due at the right times, and that each
-  sensor gets its turns, is only tested.
+  switched off, and otherwise as taken.
 - A percentile is the smallest value that's at least as large as that share of the values.
 - Radios are ranked by their time full, and then by their peak queue.
 - Given a reefer's deliveries, its arrival and its notice, `stalest_s` is the greatest age of its
   news.
 
-The rest is only tested: gathering the values for these, which percentiles and radios are shown, the
-other counters behind the figures (so that none counts a blank as a reading), and writing the report
-and the CSV.
-
 ### Proved for a scenario
 - Given a line's words, a comment begins at the first that begins with `#`, and no word before it is
-  dropped or cut short. The line is refused if one of those has a `#`. Splitting the text into lines
-  and words is only tested.
+  dropped or cut short. The line is refused if one of those has a `#`.
 
-### Checked in other ways
-**By the compiler:** reading a scenario, playing it and composing the output use no clock,
+## What's checked in other ways
+
+**The compiler** checks that reading a scenario, playing it and composing the output use no clock,
 file or outside randomness, so the same scenario and seed give the same report.
 
-**At run time,** with a panic: no node's id is used twice, a sensor never gives its radio a
-reading that it already holds, only a radio in the yard is restarted, and a link that carries a
-transfer or an acknowledgment ends at a node that's in the yard. `--containers` checks that a
-reefer's deliveries are in time order, and that neither they nor its notice come before its arrival.
+**At run time,** the program panics unless these hold: no node's id is used twice, a sensor never
+gives its radio a reading that it already holds, only a radio in the yard is restarted, and a link
+that carries a transfer or an acknowledgment ends at a node that's in the yard. `--containers`
+checks that a reefer's deliveries are in time order, and that neither they nor its notice come
+before its arrival.
 
-**Only tested:** that steel blocks links, against a separate geometric model, while stacks move and
-containers leave; that readings arrive, and find ways around walls; that with blanks a deep block is
-heard; that a container measures at most once a second, so that no two readings share a name; that
-every container whose notice runs out by the run's end has left; that a scenario means the same
-whichever line endings it has; and the rest of the scenario reader, and the faults.
+## What's only tested
+
+- **The simulation** makes the right calls. It gives each node the scenario's settings, the right time
+  and its turns, plays each event when it's due, and passes on the frames that it should. Every
+  container whose notice runs out by the run's end has left.
+- **Steel and faults** stop the frames that they should. The links are compared with a separate
+  geometric model, while stacks move and containers leave.
+- **Readings arrive,** and find ways around walls. With blanks, a deep block is heard.
+- **Sensors** get their turns, and their readings come due at the right times. A container measures
+  at most once a second, so no two readings share a name.
+- **The records of neighbors,** which the rules for sending and for blanks go by, are rightly kept.
+  Each next beacon counts as new, a record is rightly dated, and a neighbor is forgotten neither too
+  soon nor too late. The estimate of a link's quality is only tested too, including that it survives
+  the neighbor's restart, and so is breaking a tie between neighbors.
+- **The report and the CSV** are rightly written. That covers gathering the values for the figures,
+  which percentiles and radios are shown, and the other counters, none of which counts a blank as a
+  reading. Each reading that wasn't delivered is counted just once.
+- **A scenario** is rightly split into lines and words, and rightly read from there on. It means the
+  same whichever line endings it has.
+
+## The code
+
+The code and its tests are in src/.
+- The nodes' rules are in radio.stet, neighbors.stet, gateway.stet and ledger.stet, and know nothing
+  of the simulation. nodes.stet holds all the nodes, and the claims that span them.
+- network.stet plays a scenario a second at a time. It asks yard.stet who can hear whom, air.stet
+  which frames arrive, and sensor.stet for readings, and it tallies what happens in counters.stet.
+- scenario.stet reads the input. outcome.stet and coverage.stet work out the results, and report.stet
+  writes them.
+- owner_cases.tests runs the owner's cases, whose whole reports are in owner_reports/.
+
+The scripts in test/ run the built program on large yards. To check a change, run
+`stet prove --thorough` and then `stet test --thorough --scripts`. The script in slow/ is run by hand.
+
+NOTES.md has the rules that must always hold, and the finer ones that aren't given here.
