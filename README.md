@@ -128,7 +128,7 @@ comes due from a container's notice on.
   readings,** so some may fill sooner. The shuffling also makes copies, which take up room.
 - **With `patience`, a long gateway outage can fill the radios with copies.** In the deep block that's
   described under [Blanks](#blanks), with `patience 10s`, `at 2h outage G for 4h` leaves 2,998
-  readings with no room (slow/deep_block_outage.sh).
+  readings with no room (test/deep_block_outage.sh).
 - **Copies can still take up room.** A radio never holds a reading twice, but different radios can
   each hold it. With `penalty 0` and many lost acknowledgments, that can fill the queues.
 
@@ -310,6 +310,6 @@ The code and its tests are in src/.
 - owner_cases.tests runs the owner's cases, whose whole reports are in owner_reports/.
 
 The scripts in test/ run the built program on large yards. To check a change, run
-`stet prove --thorough` and then `stet test --thorough --scripts`. The script in slow/ is run by hand.
+`stet prove --thorough` and then `stet test --thorough --scripts`.
 
 NOTES.md has the rules that must always hold, and the finer ones that aren't given here.

@@ -1,7 +1,6 @@
 #!/bin/sh
 # Plays the outage behind README.md's warning, in the block of test/deep_block.sh: with `patience`,
-# the radios fill with copies. It takes about a minute, so the gate doesn't run it. After
-# `stet build`, run it from the project's top.
+# the radios fill with copies.
 set -e
 
 awk 'BEGIN {
@@ -10,4 +9,6 @@ awk 'BEGIN {
     print "reefers", x "," y, "C" count++, "C" count++, "C" count++
   }
   print "at 2h outage G for 4h"
-}' | "${PROGRAM:-tmp/main}" | grep '^  no room in own radio  *2998$'
+}' | "$PROGRAM" > report
+
+grep -q '^  no room in own radio  *2998$' report || { head report; exit 1; }
